@@ -1,0 +1,27 @@
+// Hubs and rims, as the catalog describes them. Every measurement is in millimeters.
+import json { Json }
+
+// Ten meters is far beyond any wheel, and keeps the arithmetic finite.
+pub type Diameter = F64 where 0.0 < it <= 10_000.0
+pub type Distance = F64 where 0.0 <= it <= 10_000.0
+
+// The right side is the drive side.
+pub type Side = left | right
+
+pub data Flange {
+  flange_diameter: Diameter,  // of the circle through the centers of the spoke holes
+  flange_offset: Distance,    // from the middle of the hub
+}
+
+pub data Hub { left: Flange, right: Flange, spoke_hole_diameter: Distance = 2.6 }
+pub Hub is Json
+
+pub data Rim { effective_diameter: Diameter }
+pub Rim is Json
+
+pub fn Hub.flange(self, side: Side) -> Flange {
+  match side {
+    :left => @left
+    :right => @right
+  }
+}
