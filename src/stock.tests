@@ -1,0 +1,32 @@
+const even_lengths = Stock { lengths: [294, 290, 292, 290], tolerance: 1 }
+
+test "the nearest length is chosen, whatever the order of the stock" {
+  expect even_lengths.choose(290.99) == 290
+  expect even_lengths.choose(291.01) == 292
+  expect even_lengths.choose(294) == 294
+}
+
+test "the shorter length wins a tie" {
+  expect even_lengths.choose(291) == 290
+  expect even_lengths.choose(293) == 292
+}
+
+test "the edge of the tolerance is within it" {
+  expect even_lengths.choose(289) == 290
+  expect even_lengths.choose(288.99) is none
+  expect even_lengths.choose(295) == 294
+  expect even_lengths.choose(295.01) is none
+}
+
+test "an empty stock has nothing to choose" {
+  expect Stock { lengths: [], tolerance: 1_000 }.choose(290) is none
+}
+
+test "a stock file may have comments, blank lines and fractions" {
+  expect parse_lengths("\u{feff}# Black\r\n290\r\n\r\n 292.5  # few left\n") == [290, 292.5]
+}
+
+test "a line that isn't a length is refused" {
+  line = each("long", "0", "-290", "290 292", "290,5", "290.125", "100001")
+  expect parse_lengths("288\n\n{line}\n") fails InvalidLine { number: 3 }
+}
