@@ -25,3 +25,9 @@ pub fn Hub.flange(self, side: Side) -> Flange {
     :right => @right
   }
 }
+
+// What the catalog says of a model.
+pub type Listing<T> = listed(T) | absent(Absence)
+
+// An unusable entry holds what's wrong with it, such as a measurement that's missing.
+pub type Absence = unknown | unusable(Text)
