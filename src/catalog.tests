@@ -1,0 +1,79 @@
+// These tests script the catalog server's side of each connection, on a simulated network.
+import client
+import fake_net
+import test_peers { Step, with_peers }
+import ./parts { Flange }
+
+with fake_net, Http = client.new_pool(quiet: true)
+
+data Request { path: Text, at_ms: Int }
+data Session<R> { result: R, requests: List<Request> }
+
+// Runs `use` against a server that gives these replies in turn, and needs it to use them all.
+fn with_catalog<R: Owned + Copy>(
+  replies: [List<Step>],
+  use: concurrent fn(edit Catalog) -> R fails Unavailable,
+) -> Session<R?> {
+  site = web.site("http://catalog:80") catch _ { panic("that's a URL") }
+  var requests = List<Request>()
+  outcome = with_peers(
+    1h,
+    [test_peers.Server { port: 80 }],
+    [],
+    (event, received) => {
+      message = test_peers.read_http_message(edit received) else return []
+      path = message.split(' ').get(1) else panic("a request has a path")
+      requests.push(Request { path, at_ms: event.at_ms })
+      replies.get(requests.size - 1) else panic("there's no reply for {path}")
+    },
+    () => {
+      var catalog = Catalog.open(site)
+      some(use(edit catalog)) catch _ { none }
+    },
+  )
+  expect requests.size == replies.size
+  Session { result: outcome.result else panic("the lookups didn't finish"), requests }
+}
+
+fn reply(status: Int, body: Str = "") -> List<Step> { test_peers.response_steps(5, status, body) }
+
+const rim_602 = `{"effective_diameter": 602}`
+
+test "a hub and a rim are read from their entries" {
+  hub_json = """
+    \{"left": \{"flange_diameter": 58, "flange_offset": 35.125}, "weight": 250,
+     "right": \{"flange_diameter": 45, "flange_offset": 19}, "spoke_hole_diameter": 2.4}
+    """
+  hub = Hub {
+    left: Flange { flange_diameter: 58.0, flange_offset: 35.125 },
+    right: Flange { flange_diameter: 45.0, flange_offset: 19.0 },
+    spoke_hole_diameter: 2.4,
+  }
+
+  session = with_catalog(
+    [reply(200, hub_json), reply(200, rim_602)],
+    catalog => (catalog.hub("R-10"), catalog.rim("Open 700c/29")),
+  )
+  expect session.result == (:listed(hub), :listed(Rim { effective_diameter: 602.0 }))
+  expect session.requests.map(request => request.path) == ["/hubs/R-10", "/rims/Open%20700c%2F29"]
+}
+
+test "a model that the catalog doesn't have is unknown" {
+  expect with_catalog([reply(each(404, 410))], catalog => catalog.rim("R")).result
+    == :absent(:unknown)
+}
+
+test "an entry with a missing or impossible measurement is unusable" {
+  body = each("\{}", `{"effective_diameter": -602}`, `{"effective_diameter": 1e300}`, "<html>")
+  expect with_catalog([reply(200, body)], catalog => catalog.rim("R")).result
+    is some(:absent(:unusable(_)))
+}
+
+test "a model's name can't lead to another path" {
+  model = each("..", "../limits")
+  expect with_catalog([], catalog => catalog.rim(model)).result is some(:absent(:unusable(_)))
+}
+
+test "a refusal isn't taken for an unknown model" {
+  expect with_catalog([reply(each(301, 403))], catalog => catalog.rim("R")).result is none
+}
