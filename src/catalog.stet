@@ -8,6 +8,8 @@ pub type Catalog { server: Connection }
 
 pub fn Catalog.open(site: web.Site) -> Catalog { Catalog { server: Connection.open(site) } }
 
+pub fn Catalog.finish(self) { @server.finish() }
+
 pub fn Catalog.hub(edit self, model: Str) -> Listing<Hub> {
   read_listing<Hub>(@server.get("/hubs/{model}"))
 }

@@ -9,8 +9,18 @@ with fake_net, Http = client.new_pool(quiet: true)
 data Request { path: Text, at_ms: Int }
 data Session<R> { result: R, requests: List<Request> }
 
-// Runs `use` against a server that gives these replies in turn, and needs it to use them all.
+// Runs `use` against a server that states a rate of 10 a second, and then gives these replies. The
+// session's requests leave out the one for the rate.
 fn with_catalog<R: Owned + Copy>(
+  replies: [List<Step>],
+  use: concurrent fn(edit Catalog) -> R fails Unavailable,
+) -> Session<R?> {
+  session = with_server([rate(10, 1)] + replies, use)
+  Session { result: session.result, requests: session.requests[1..] }
+}
+
+// Runs `use` against a server that gives these replies in turn, and needs it to use them all.
+fn with_server<R: Owned + Copy>(
   replies: [List<Step>],
   use: concurrent fn(edit Catalog) -> R fails Unavailable,
 ) -> Session<R?> {
@@ -27,7 +37,7 @@ fn with_catalog<R: Owned + Copy>(
       replies.get(requests.size - 1) else panic("there's no reply for {path}")
     },
     () => {
-      var catalog = Catalog.open(site)
+      var catalog = Catalog.open(site) catch _ { return none }
       some(use(edit catalog)) catch _ { none }
     },
   )
@@ -36,6 +46,21 @@ fn with_catalog<R: Owned + Copy>(
 }
 
 fn reply(status: Int, body: Str = "") -> List<Step> { test_peers.response_steps(5, status, body) }
+
+fn rate(requests: Int, per_seconds: Int) -> List<Step> {
+  reply(200, "\{\"requests\": {requests}, \"per_seconds\": {per_seconds}}")
+}
+
+// A reply that leaves the connection open for the next request.
+fn open_reply(status: Int, body: Str, headers: Str = "", after_ms: Int = 5) -> List<Step> {
+  head = "HTTP/1.1 {status} Status\r\n{headers}content-length: {body.size}\r\n\r\n"
+  [test_peers.send(after_ms, head + body)]
+}
+
+// Returns the time between each request and the next.
+fn gaps_ms(requests: [Request]) -> List<Int> {
+  List.filled_by(requests.size - 1, i => requests[i + 1].at_ms - requests[i].at_ms)
+}
 
 const rim_602 = `{"effective_diameter": 602}`
 
@@ -76,4 +101,29 @@ test "a model's name can't lead to another path" {
 
 test "a refusal isn't taken for an unknown model" {
   expect with_catalog([reply(each(301, 403))], catalog => catalog.rim("R")).result is none
+}
+
+// ## The rate
+
+test "requests are spaced by the stated rate, from the very first" {
+  replies = [rate(30, 60), reply(404), reply(200, rim_602), reply(404)]
+  session = with_server(replies, catalog => (catalog.hub("a"), catalog.rim("b"), catalog.rim("c")))
+  expect session.requests[0].path == "/limits"
+  expect gaps_ms(session.requests).all(gap => 2_000 <= gap < 2_050)
+}
+
+test "a slow request doesn't let the next one follow sooner" {
+  replies = [rate(1, 1), open_reply(404, "", after_ms: 900), reply(404)]
+  session = with_server(replies, catalog => (catalog.rim("a"), catalog.rim("b")))
+  expect gaps_ms(session.requests)[1] >= 1_900
+}
+
+test "a request whose connection closes isn't sent again out of turn" {
+  replies = [open_reply(200, `{"requests": 1, "per_seconds": 5}`), [Step { action: :close }]]
+  expect with_server(replies, catalog => catalog.rim("R")).result is none
+}
+
+test "nothing is looked up without a usable rate" {
+  answer = each(reply(404), reply(500), reply(200, "\{}"), rate(0, 1), rate(1, 0))
+  expect with_server([answer], catalog => catalog.rim("R")).result is none
 }

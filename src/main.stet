@@ -73,14 +73,24 @@ fn judge_all(wheels: [Wheel], edit parts: Catalog, shelf: Stock) -> List<Outcome
   outcomes
 }
 
-// Returns the exit code, which is 1 if any wheel is flagged.
 fn run(options: Options) -> u8 {
   wheels = read_wheels(options.batch)
   shelf = read_stock(options.stock, options.tolerance)
-  var parts = Catalog.open(catalog_site())
+  site = catalog_site()
+  var parts = Catalog.open(site) catch e {
+    fail Failure.catalog_failed("can't get the catalog's request rate: {e.reason}")
+  }
 
-  // Nothing is printed unless every wheel was looked up, since part of a list could be ordered
-  // from.
+  exit_code = print_cut_list(wheels, edit parts, shelf) catch failure { report(failure) }
+
+  // The work is done, so it doesn't matter if this last wait is cut short.
+  parts.finish() catch _ {}
+  exit_code
+}
+
+// Returns the exit code, which is 1 if any wheel is flagged.
+fn print_cut_list(wheels: [Wheel], edit parts: Catalog, shelf: Stock) -> u8 {
+  // Nothing is printed until every wheel is looked up, so nobody orders from part of a list.
   outcomes = judge_all(wheels, edit parts, shelf)
   io.write_stdout(cut_list.render(outcomes)) catch e {
     fail Failure.write_failed("the cut list is incomplete: {e.text()}")
@@ -89,19 +99,20 @@ fn run(options: Options) -> u8 {
   if cut_list.flagged_count(outcomes) > 0 { 1 } else { 0 }
 }
 
-fn report_error(exit_code: u8, message: Str) -> u8 {
+// Prints the failure's message, and returns its exit code.
+fn report(failure: Failure) -> u8 {
+  (exit_code, message) = match failure {
+    :bad_input(message) => (u8(2), message)
+    :catalog_failed(message) => (u8(3), message)
+    :write_failed(message) => (u8(4), message)
+  }
+
   io.report(exit_code, "spokes: {system.unquoted_line(message)}")
 }
 
 fn main() -> u8 {
   options = cli.read<Options>("spokes") catch e { return cli.report(e) }
   with Http = client.new_pool(quiet: true) {
-    run(options) catch failure {
-      match failure {
-        :bad_input(message) => report_error(2, message)
-        :catalog_failed(message) => report_error(3, message)
-        :write_failed(message) => report_error(4, message)
-      }
-    }
+    run(options) catch failure { report(failure) }
   }
 }

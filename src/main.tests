@@ -8,7 +8,7 @@ with scenarios
 
 // ## The fake catalog
 
-shared type FakeCatalog { requests: List<PeerRequest> = [] }
+shared type FakeCatalog { max_requests: Int = 3, requests: List<PeerRequest> = [] }
 
 fn hub_json(left: (Int, Int), right: (Int, Int)) -> Text {
   flanges = [left, right].map(((d, w)) => "\{\"flange_diameter\": {d}, \"flange_offset\": {w}}")
@@ -18,7 +18,14 @@ fn hub_json(left: (Int, Int), right: (Int, Int)) -> Text {
 FakeCatalog is Peers {
   fn respond(edit self, request: PeerRequest) -> FakeResponse {
     @requests.push(request)
+
+    // Every test checks the rate, at every request.
+    expect @requests.count(earlier => request.at - earlier.at < 10s) <= @max_requests
+
     match request.route {
+      ["GET", "limits"] => FakeResponse {
+        body: "\{\"requests\": {@max_requests}, \"per_seconds\": 10}",
+      }
       ["GET", "hubs", "F-10"] => FakeResponse { body: hub_json((38, 34), (38, 34)) }
       ["GET", "hubs", "R-10"] => FakeResponse { body: hub_json((58, 35), (45, 19)) }
       ["GET", "rims", "Open 700"] => FakeResponse { body: `{"effective_diameter": 602}` }
@@ -123,6 +130,21 @@ test "if the catalog fails partway, there's no cut list" {
   with_batch(pair, () => {
     set_peer_behavior("catalog", Behavior { path: "/hubs/R-10", response: :status(503) })
     stderr = "spokes: can't look up hub \"R-10\": answered 503\n"
+    expect run_command(command) == CommandResult { exit_code: 3, stderr }
+  })
+}
+
+test "runs that follow one another keep to the rate together" {
+  Peers.max_requests = each(1, 3, 7)
+  with_batch(pair, () => {
+    for _ in 0..3 { expect run_command(command).stdout == pair_list }
+  })
+}
+
+test "a catalog that's down exits with 3" {
+  with_batch(pair, () => {
+    set_peer("catalog", :status(500))
+    stderr = "spokes: can't get the catalog's request rate: answered 500\n"
     expect run_command(command) == CommandResult { exit_code: 3, stderr }
   })
 }
