@@ -119,11 +119,58 @@ test "a slow request doesn't let the next one follow sooner" {
 }
 
 test "a request whose connection closes isn't sent again out of turn" {
-  replies = [open_reply(200, `{"requests": 1, "per_seconds": 5}`), [Step { action: :close }]]
-  expect with_server(replies, catalog => catalog.rim("R")).result is none
+  replies = [
+    open_reply(200, `{"requests": 1, "per_seconds": 5}`),
+    [Step { action: :close }],
+    reply(404),
+  ]
+  expect gaps_ms(with_server(replies, catalog => catalog.rim("R")).requests)
+    .all(gap => gap >= 5_000)
 }
 
 test "nothing is looked up without a usable rate" {
   answer = each(reply(404), reply(500), reply(200, "\{}"), rate(0, 1), rate(1, 0))
   expect with_server([answer], catalog => catalog.rim("R")).result is none
+}
+
+// ## Retries
+
+const listed_rim: Listing<Rim> = :listed(Rim { effective_diameter: 602.0 })
+
+fn refusal(retry_after: Int) -> List<Step> { open_reply(429, "", "retry-after: {retry_after}\r\n") }
+
+test "a failure that may pass is tried again" {
+  cut_off: List<Step> = [
+    test_peers.send(5, "HTTP/1.1 200 OK\r\ncontent-length: 99\r\n\r\n\{"),
+    Step { action: :close },
+  ]
+  silence = List<Step>()
+  failure = each(reply(429), reply(500), reply(503), [Step { action: :reset }], cut_off, silence)
+  expect with_catalog([failure, reply(200, rim_602)], catalog => catalog.rim("R")).result
+    == listed_rim
+}
+
+test "a server that keeps failing is tried four times, with longer and longer waits" {
+  session = with_catalog(List.filled(4, reply(503)), catalog => catalog.rim("R"))
+  expect session.result is none
+  expect gaps_ms(session.requests).map(gap => gap / 1_000) == [1, 2, 4]
+}
+
+test "a refusal is followed by the wait that it asks for" {
+  session = with_catalog([refusal(30), reply(200, rim_602)], catalog => catalog.rim("R"))
+  expect session.result == listed_rim
+  expect 30_000 <= gaps_ms(session.requests)[0] < 30_050
+}
+
+test "a retry waits for its turn, however short a wait was asked for" {
+  replies = [rate(1, 20), refusal(0), reply(500), reply(200, rim_602)]
+  expect gaps_ms(with_server(replies, catalog => catalog.rim("R")).requests)
+    .all(gap => gap >= 20_000)
+}
+
+test "the rate is asked for again if the server says when" {
+  replies = [refusal(30), rate(10, 1), reply(200, rim_602)]
+  session = with_server(replies, catalog => catalog.rim("R"))
+  expect session.result == listed_rim and gaps_ms(session.requests)[0] >= 30_000
+  expect with_server(List.filled(4, refusal(1)), catalog => catalog.rim("R")).result is none
 }

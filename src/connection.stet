@@ -8,6 +8,8 @@ import rate_limit { Window, WindowLimit }
 import tasks
 import web
 
+const max_attempts = 4
+
 pub type Connection { api: web.Client, spacing: WindowLimit, window: Window }
 
 // The catalog gave no answer, so nothing is known about what was asked for.
@@ -28,13 +30,24 @@ fn Rate.gap_micros(self) -> Int {
 // Asks the server for its rate.
 pub fn Connection.open(site: web.Site) -> Connection {
   api = web.Client { site }
-  rate = read_rate(send_once(api, "/limits"))
+  rate = read_rate(ask_for_rate(api))
   spacing = WindowLimit { n: 1, per: 1us * rate.gap_micros() }
 
   // That request counts too.
   var connection = Connection { api, spacing, window: Window.new() }
   connection.count_request()
   connection
+}
+
+// With no rate to go by, this only asks again if the server says when it may.
+fn ask_for_rate(api: web.Client) -> web.SendResult {
+  var answer = send_once(api, "/limits")
+  for _ in 1..max_attempts {
+    wait_as_asked(requested_wait(answer) else break)
+    answer = send_once(api, "/limits")
+  }
+
+  answer
 }
 
 fn read_rate(answer: web.SendResult) -> Rate fails Unavailable {
@@ -46,7 +59,41 @@ fn read_rate(answer: web.SendResult) -> Rate fails Unavailable {
   }
 }
 
+// Tries again after a failure that may pass, and returns the last answer.
 pub fn Connection.get(edit self, path: Url) -> web.SendResult {
+  var answer = @send_in_turn(path), backoff = 1s
+  for _ in 1..max_attempts {
+    if not may_pass(answer) { break }
+    if requested_wait(answer) is some(delay) { wait_as_asked(delay) } else { sleep(backoff) }
+    backoff *= 2
+    answer = @send_in_turn(path)
+  }
+
+  answer
+}
+
+fn may_pass(answer: web.SendResult) -> Bool {
+  match answer {
+    :response(response) => response.status is 408 | 429 | 500 | 502 | 503 | 504
+    :not_sent(reason) => not reason.is_lasting()
+    :truncated(_, _) | :lost(_) | :timed_out => true
+    :too_large(_, _) | :invalid(_) | :canceled(_) => false
+  }
+}
+
+// Returns the wait that a refusal's Retry-After asks for.
+fn requested_wait(answer: web.SendResult) -> Duration? {
+  :response(response) = answer else return none
+  if may_pass(answer) { response.retry_after(Clock.now()) } else { none }
+}
+
+// The wait may be long, so the builder is told why nothing is happening.
+fn wait_as_asked(delay: Duration) {
+  Log.line("spokes: the catalog asked for a wait of {delay}")
+  sleep(delay)
+}
+
+fn Connection.send_in_turn(edit self, path: Url) -> web.SendResult {
   @wait_for_turn()
   answer = send_once(@api, path)
   @count_request()

@@ -8,7 +8,10 @@ with scenarios
 
 // ## The fake catalog
 
-shared type FakeCatalog { max_requests: Int = 3, requests: List<PeerRequest> = [] }
+// The times are monotonic, since a simulation may set the date back.
+data Arrival { route: Text, at: MonotonicTime }
+
+shared type FakeCatalog { max_requests: Int = 3, requests: List<Arrival> = [] }
 
 fn hub_json(left: (Int, Int), right: (Int, Int)) -> Text {
   flanges = [left, right].map(((d, w)) => "\{\"flange_diameter\": {d}, \"flange_offset\": {w}}")
@@ -17,10 +20,11 @@ fn hub_json(left: (Int, Int), right: (Int, Int)) -> Text {
 
 FakeCatalog is Peers {
   fn respond(edit self, request: PeerRequest) -> FakeResponse {
-    @requests.push(request)
+    now = Clock.monotonic()
+    @requests.push(Arrival { route: request.route.join(" "), at: now })
 
     // Every test checks the rate, at every request.
-    expect @requests.count(earlier => request.at - earlier.at < 10s) <= @max_requests
+    expect @requests.count(earlier => now - earlier.at < 10s) <= @max_requests
 
     match request.route {
       ["GET", "limits"] => FakeResponse {
@@ -146,6 +150,13 @@ test "a catalog that's down exits with 3" {
     set_peer("catalog", :status(500))
     stderr = "spokes: can't get the catalog's request rate: answered 500\n"
     expect run_command(command) == CommandResult { exit_code: 3, stderr }
+  })
+}
+
+test "whatever fails, the rate is kept, and the list is whole or isn't printed" {
+  with_batch(pair, () => {
+    run = simulate(() => run_command(command))
+    expect run.stdout == pair_list or (run.stdout == "" and run.exit_code != 0)
   })
 }
 
