@@ -1,6 +1,7 @@
 // These tests script the catalog server's side of each connection, on a simulated network.
 import client
 import fake_net
+import tasks
 import test_peers { Step, with_peers }
 import ./parts { Flange }
 
@@ -19,7 +20,8 @@ fn with_catalog<R: Owned + Copy>(
   Session { result: session.result, requests: session.requests[1..] }
 }
 
-// Runs `use` against a server that gives these replies in turn, and needs it to use them all.
+// Runs `use` against a server that gives these replies in turn, and needs it to use them all. The
+// cache has room for three rims.
 fn with_server<R: Owned + Copy>(
   replies: [List<Step>],
   use: concurrent fn(edit Catalog) -> R fails Unavailable,
@@ -37,7 +39,7 @@ fn with_server<R: Owned + Copy>(
       replies.get(requests.size - 1) else panic("there's no reply for {path}")
     },
     () => {
-      var catalog = Catalog.open(site) catch _ { return none }
+      var catalog = Catalog.open(site, max_models: 3) catch _ { return none }
       some(use(edit catalog)) catch _ { none }
     },
   )
@@ -173,4 +175,63 @@ test "the rate is asked for again if the server says when" {
   session = with_server(replies, catalog => catalog.rim("R"))
   expect session.result == listed_rim and gaps_ms(session.requests)[0] >= 30_000
   expect with_server(List.filled(4, refusal(1)), catalog => catalog.rim("R")).result is none
+}
+
+// ## The cache
+
+const revised_rim: Listing<Rim> = :listed(Rim { effective_diameter: 604.0 })
+const rim_604 = `{"effective_diameter": 604}`
+
+fn rim_after(edit catalog: Catalog, delay: Duration) -> Listing<Rim> {
+  _ = tasks.sleep(delay)
+  catalog.rim("R")
+}
+
+test "a model is used until it expires, however often, and then fetched again" {
+  replies = [open_reply(200, rim_602, "cache-control: max-age=60\r\n"), reply(200, rim_604)]
+  session =
+    with_catalog(replies, catalog => [0s, 30s, 29.9s, 100ms].map(d => rim_after(edit catalog, d)))
+  expect session.result == [listed_rim, listed_rim, listed_rim, revised_rim]
+}
+
+test "the time that an answer takes to arrive counts toward its age" {
+  slow = open_reply(200, rim_602, "cache-control: max-age=10\r\n", after_ms: 8_000)
+  session = with_catalog(
+    [slow, reply(200, rim_604)],
+    catalog => (catalog.rim("R"), rim_after(edit catalog, 2s)),
+  )
+  expect session.result == (listed_rim, revised_rim)
+}
+
+test "the wait before a retry doesn't count toward its answer's age" {
+  replies = [refusal(30), open_reply(200, rim_602, "cache-control: max-age=10\r\n")]
+  expect with_catalog(replies, catalog => (catalog.rim("R"), catalog.rim("R"))).result
+    == (listed_rim, listed_rim)
+}
+
+test "an answer that mustn't be stored is used once" {
+  replies = [open_reply(200, rim_602, "cache-control: no-store\r\n"), reply(200, rim_604)]
+  expect with_catalog(replies, catalog => (catalog.rim("R"), catalog.rim("R"))).result
+    == (listed_rim, revised_rim)
+}
+
+test "an expired model isn't used even when the catalog is down" {
+  replies = [reply(200, rim_602)] + List.filled(4, reply(503))
+  expect with_catalog(replies, catalog => (catalog.rim("R"), rim_after(edit catalog, 10m))).result
+    is none
+}
+
+test "a hub and a rim may have the same name" {
+  session =
+    with_catalog([reply(404), reply(200, rim_602)], catalog => (catalog.hub("R"), catalog.rim("R")))
+  expect session.result == (:absent(:unknown), listed_rim)
+}
+
+test "a full cache drops the model that was used longest ago" {
+  models: List<Text> = ["a", "b", "c", "a", "d", "a", "c", "b"]
+  session = with_catalog(
+    List.filled(5, reply(200, rim_602)),
+    catalog => models.map(model => catalog.rim(model)),
+  )
+  expect session.requests.map(request => request.path.trim_prefix("/rims/")).join("") == "abcdb"
 }

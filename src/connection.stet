@@ -12,6 +12,8 @@ const max_attempts = 4
 
 pub type Connection { api: web.Client, spacing: WindowLimit, window: Window }
 
+pub data Exchange { sent_at: MonotonicTime, answer: web.SendResult }
+
 // The catalog gave no answer, so nothing is known about what was asked for.
 pub data Unavailable { reason: Text }
 
@@ -59,17 +61,22 @@ fn read_rate(answer: web.SendResult) -> Rate fails Unavailable {
   }
 }
 
-// Tries again after a failure that may pass, and returns the last answer.
-pub fn Connection.get(edit self, path: Url) -> web.SendResult {
-  var answer = @send_in_turn(path), backoff = 1s
+// Tries again after a failure that may pass, and returns the last attempt.
+pub fn Connection.get(edit self, path: Url) -> Exchange {
+  var attempt = @send_in_turn(path), backoff = 1s
   for _ in 1..max_attempts {
-    if not may_pass(answer) { break }
-    if requested_wait(answer) is some(delay) { wait_as_asked(delay) } else { sleep(backoff) }
+    if not may_pass(attempt.answer) { break }
+    if requested_wait(attempt.answer) is some(delay) {
+      wait_as_asked(delay)
+    } else {
+      sleep(backoff)
+    }
+
     backoff *= 2
-    answer = @send_in_turn(path)
+    attempt = @send_in_turn(path)
   }
 
-  answer
+  attempt
 }
 
 fn may_pass(answer: web.SendResult) -> Bool {
@@ -93,11 +100,12 @@ fn wait_as_asked(delay: Duration) {
   sleep(delay)
 }
 
-fn Connection.send_in_turn(edit self, path: Url) -> web.SendResult {
+fn Connection.send_in_turn(edit self, path: Url) -> Exchange {
   @wait_for_turn()
+  sent_at = Clock.monotonic()
   answer = send_once(@api, path)
   @count_request()
-  answer
+  Exchange { sent_at, answer }
 }
 
 // Waits until another request would be allowed, so that the next run can start at once.

@@ -110,6 +110,18 @@ test "the builder can choose the tolerance" {
   })
 }
 
+test "forty identical wheels ask about each model once, even one that isn't there" {
+  hub = each("R-10", "R-1O")
+  rows = List.filled_by(40, i => "wheel {i},{hub},Open 700,32,3,3,\n").join("")
+  with_batch(rows, () => {
+    run = run_command(command)
+    heading = if hub == "R-10" { "292 mm: 1,280 spokes" } else { "CAN'T BUILD wheel 0" }
+    expect run.stdout.starts_with(heading)
+    expect Peers.requests.map(request => request.route)
+      == ["GET limits", "GET hubs {hub}", "GET rims Open 700"]
+  })
+}
+
 fn refusal(message: Str) -> CommandResult {
   CommandResult { exit_code: 2, stderr: "spokes: {message}\n" }
 }
