@@ -37,7 +37,8 @@ pub fn render(outcomes: [Outcome]) -> Text {
 
   flagged = flagged_count(outcomes)
   wheels = outcomes.size.with_noun("wheel", "wheels")
-  lines.push("{wheels}: {outcomes.size - flagged} to build, {flagged} flagged")
+  buildable = outcomes.size - flagged
+  lines.push("{wheels}: {buildable.with_commas()} to build, {flagged.with_commas()} flagged")
 
   // A name with a line break in it could otherwise pass for a line of the list.
   lines.map(line => printf.replace_control_chars(line) + "\n").join("")
