@@ -5,9 +5,12 @@
   taken to be 720° × crosses ÷ spokes, and the limit to be 90° at every count, where a spoke lies
   along the flange's edge. So 32 spokes allow 3-cross and 36 allow 4-cross, but 24 don't allow
   3-cross, which some builders do lace.
-- **What does the catalog's API look like?** SPEC.md doesn't say, so this program has its own, which
-  has to be checked against the shop's server.
+- **What does the catalog's API look like?** SPEC.md doesn't say, so README.md gives the one that's
+  assumed, including where the server states its rate. Check it against the shop's server.
 - **What is the tolerance?** It's 1 mm either way, unless the builder gives another.
+- **Does the rate cover several builders at once?** Each run keeps to it alone. Runs that overlap
+  can't see each other's requests, and rely on the server's refusals to slow them.
+- **Should the cache outlast a run?** It doesn't: each run starts with an empty one.
 
 ## Rules that must always hold
 1. Each side's length is right for its hub, rim, pattern and offset.
@@ -18,3 +21,22 @@
 4. Every wheel is either on the cut list with all of its spokes, or flagged with none of them.
 5. The catalog is never asked faster than its stated rate.
 6. A model is asked for once while it's cached, and a cached model is never used after it expires.
+
+## Other rules
+- Half of the hub's spoke hole comes off each length. The hole is 2.6 mm if the catalog doesn't say.
+- A length is rounded to 0.01 mm before it's compared with the stock. Stocked lengths and the
+  tolerance have at most two decimals, and a length exactly at the tolerance is within it.
+- A wheel is also flagged if its spoke count is odd, its hub or rim is unknown or has an unusable
+  entry, a flange doesn't fit inside the rim, or the rim's holes aren't between the flanges.
+- Lengths are listed shortest first, and wheels in the batch's order.
+- A malformed row, an unknown column or a repeated wheel name refuses the whole batch before any
+  request. So does a count of spokes or crosses over 1,000, or an offset over 10 m.
+- A model's name goes to the catalog as it's written, apart from spaces around it.
+- Requests are spaced evenly, with no bursts, and a run waits out one more gap before it exits.
+- A lookup that times out (10 s), breaks off or gets 408, 429, 500, 502, 503 or 504 is tried four
+  times in all. The waits are 1, 2 and 4 s, or what Retry-After asks for, up to a day. The request for
+  the rate is only repeated after a Retry-After. Redirects aren't followed.
+- If the catalog still gives no answer, no cut list is printed, not even part of one.
+- A model expires as its Cache-Control, Expires and Age headers say, or else after ten minutes. That's
+  checked as each wheel looks it up. An unknown model is cached in the same way.
+- The cache holds 10,000 hubs and 10,000 rims, and then drops the one that was used longest ago.

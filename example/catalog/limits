@@ -1,0 +1,1 @@
+{"requests": 10, "per_seconds": 1}

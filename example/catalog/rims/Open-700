@@ -1,0 +1,1 @@
+{"effective_diameter": 602}
