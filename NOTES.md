@@ -10,6 +10,10 @@
 - **What is the tolerance?** It's 1 mm either way, unless the builder gives another.
 - **Does the rate cover several builders at once?** Each run keeps to it alone. Runs that overlap
   can't see each other's requests, and rely on the server's refusals to slow them.
+- **What if a wheel's hub and rim can't both be fresh at once?** That's so if they mustn't be stored,
+  or don't last from one request to the next. The wheel then uses answers that were fetched for it,
+  though they may have expired, and never ones that an earlier wheel left. The other choice is to
+  refuse the whole batch.
 - **Should the cache outlast a run?** It doesn't: each run starts with an empty one.
 
 ## Rules that must always hold
@@ -37,6 +41,9 @@
   times in all. The waits are 1, 2 and 4 s, or what Retry-After asks for, up to a day. The request for
   the rate is only repeated after a Retry-After. Redirects aren't followed.
 - If the catalog still gives no answer, no cut list is printed, not even part of one.
-- A model expires as its Cache-Control, Expires and Age headers say, or else after ten minutes. That's
-  checked as each wheel looks it up. An unknown model is cached in the same way.
+- A model expires as its Cache-Control, Expires and Age headers say, or else after ten minutes. An
+  unknown model is cached in the same way.
+- A model is used when its wheel's lengths are worked out, and not when the list is printed. A hub or
+  rim that expires while its wheel waits for the other is asked for again, once for that wheel. An
+  answer that has already expired when it arrives isn't cached, and serves one wheel.
 - The cache holds 10,000 hubs and 10,000 rims, and then drops the one that was used longest ago.

@@ -7,6 +7,10 @@ import ./parts { Flange }
 
 with fake_net, Http = client.new_pool(quiet: true)
 
+// Most of these tests need only one of a wheel's two parts.
+fn Catalog.hub(edit self, model: Text) -> Listing<Hub> { @look_up_hub(model).listing() }
+fn Catalog.rim(edit self, model: Text) -> Listing<Rim> { @look_up_rim(model).listing() }
+
 data Request { path: Text, at_ms: Int }
 data Session<R> { result: R, requests: List<Request> }
 
@@ -234,4 +238,65 @@ test "a full cache drops the model that was used longest ago" {
     catalog => models.map(model => catalog.rim(model)),
   )
   expect session.requests.map(request => request.path.trim_prefix("/rims/")).join("") == "abcdb"
+}
+
+// ## A wheel's two parts
+
+// A hub is told apart by its spoke hole.
+fn hub_reply(hole: Int, cache_control: Str) -> List<Step> {
+  flange = `{"flange_diameter": 58, "flange_offset": 35}`
+  body = "\{\"left\": {flange}, \"right\": {flange}, \"spoke_hole_diameter\": {hole}}"
+  open_reply(200, body, "cache-control: {cache_control}\r\n")
+}
+
+fn rim_reply(diameter: Int, cache_control: Str) -> List<Step> {
+  open_reply(200, "\{\"effective_diameter\": {diameter}}", "cache-control: {cache_control}\r\n")
+}
+
+// Looks up a wheel's parts, and returns the hub's spoke hole and the rim's diameter.
+fn sizes(edit catalog: Catalog, hub_model: Text = "H", rim_model: Text = "R") -> (F64, F64) {
+  parts = catalog.look_up(hub_model, rim_model)
+  (:listed(hub), :listed(rim)) = (parts.hub, parts.rim) else panic("both are listed")
+  (hub.spoke_hole_diameter, rim.effective_diameter)
+}
+
+const brief = "max-age=1"
+const lasting = "max-age=600"
+
+test "a hub that expires during the wait for its rim is asked for again, even if it was new" {
+  replies = [hub_reply(1, brief), refusal(3), rim_reply(602, lasting), hub_reply(2, brief)]
+  expect with_catalog(replies, catalog => sizes(edit catalog)).result == (2.0, 602.0)
+}
+
+test "the wait for a turn can outlast a hub too" {
+  replies = [rate(1, 2), hub_reply(1, brief), rim_reply(602, lasting), hub_reply(2, brief)]
+  expect with_server(replies, catalog => sizes(edit catalog)).result == (2.0, 602.0)
+}
+
+test "a rim that expires while its hub is asked for again is asked for again too" {
+  replies = [
+    hub_reply(1, brief),
+    refusal(3),
+    rim_reply(602, brief),
+    refusal(3),
+    hub_reply(2, brief),
+    rim_reply(604, brief),
+  ]
+  expect with_catalog(replies, catalog => sizes(edit catalog)).result == (2.0, 604.0)
+}
+
+test "a hub that has expired isn't used if it can't be fetched again" {
+  replies = [hub_reply(1, brief), refusal(3), rim_reply(602, lasting), reply(403)]
+  expect with_catalog(replies, catalog => sizes(edit catalog)).result is none
+}
+
+test "parts that mustn't be stored are each asked for once for every wheel" {
+  replies = [1, 2].flat_map(n => [hub_reply(n, "no-store"), rim_reply(600 + n, "no-store")])
+  expect with_catalog(replies, catalog => (sizes(edit catalog), sizes(edit catalog))).result
+    == ((1.0, 601.0), (2.0, 602.0))
+}
+
+test "parts that can't last from one turn to the next are asked for twice, and then used" {
+  replies = [rate(1, 5)] + [1, 2].flat_map(n => [hub_reply(n, brief), rim_reply(600 + n, brief)])
+  expect with_server(replies, catalog => sizes(edit catalog)).result == (2.0, 602.0)
 }

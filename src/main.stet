@@ -59,15 +59,8 @@ fn catalog_site() -> web.Site {
 fn judge_all(wheels: [Wheel], edit parts: Catalog, shelf: Stock) -> List<Outcome> {
   var outcomes = List<Outcome>()
   for wheel in wheels {
-    hub = parts.hub(wheel.hub) catch e {
-      fail Failure.catalog_failed("can't look up hub \"{wheel.hub}\": {e.reason}")
-    }
-
-    rim = parts.rim(wheel.rim) catch e {
-      fail Failure.catalog_failed("can't look up rim \"{wheel.rim}\": {e.reason}")
-    }
-
-    outcomes.push(Outcome { wheel, verdict: plan.judge(wheel, hub, rim, shelf) })
+    found = parts.look_up(wheel.hub, wheel.rim) catch e { fail Failure.catalog_failed(e.reason) }
+    outcomes.push(Outcome { wheel, verdict: plan.judge(wheel, found.hub, found.rim, shelf) })
   }
 
   outcomes

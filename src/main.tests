@@ -11,7 +11,11 @@ with scenarios
 // The times are monotonic, since a simulation may set the date back.
 data Arrival { route: Text, at: MonotonicTime }
 
-shared type FakeCatalog { max_requests: Int = 3, requests: List<Arrival> = [] }
+shared type FakeCatalog {
+  max_requests: Int = 3,
+  requests: List<Arrival> = [],
+  replies: Map<Text, List<FakeResponse>> = Map(),  // by route, to give ahead of the usual answer
+}
 
 fn hub_json(left: (Int, Int), right: (Int, Int)) -> Text {
   flanges = [left, right].map(((d, w)) => "\{\"flange_diameter\": {d}, \"flange_offset\": {w}}")
@@ -25,6 +29,10 @@ FakeCatalog is Peers {
 
     // Every test checks the rate, at every request.
     expect @requests.count(earlier => now - earlier.at < 10s) <= @max_requests
+
+    if edit @replies.get(request.route.join(" ")) is some(queue) and not queue.is_empty() {
+      return queue.remove(0)
+    }
 
     match request.route {
       ["GET", "limits"] => FakeResponse {
@@ -119,6 +127,22 @@ test "forty identical wheels ask about each model once, even one that isn't ther
     expect run.stdout.starts_with(heading)
     expect Peers.requests.map(request => request.route)
       == ["GET limits", "GET hubs {hub}", "GET rims Open 700"]
+  })
+}
+
+test "a cached hub that expires while its wheel waits for a rim isn't used" {
+  Peers.max_requests = 1_000
+  Peers.replies["GET hubs R-10"] = [
+    FakeResponse { headers: [("cache-control", "max-age=1")], body: hub_json((38, 34), (38, 34)) },
+  ]
+  Peers.replies["GET rims Busy"] = [
+    FakeResponse { status: 429, headers: [("retry-after", "3")] },
+    FakeResponse { body: `{"effective_diameter": 602}` },
+  ]
+
+  // The front wheel gets the hub as it was, and the rear wheel gets it as it is now.
+  with_batch("front,R-10,Open 700,28,2,2,\nrear,R-10,Busy,32,3,3,3\n", () => {
+    expect run_command(command).stdout == pair_list
   })
 }
 
