@@ -37,6 +37,7 @@
   request. So does a count of spokes or crosses over 1,000, or an offset over 10 m.
 - A model's name goes to the catalog as it's written, apart from spaces around it.
 - Requests are spaced evenly, with no bursts, and a run waits out one more gap before it exits.
+  Requests for the rate come before it's known, so a gap for each of them is waited out afterward.
 - A lookup that times out (10 s), breaks off or gets 408, 429, 500, 502, 503 or 504 is tried four
   times in all. The waits are 1, 2 and 4 s, or what Retry-After asks for, up to a day. The request for
   the rate is only repeated after a Retry-After. Redirects aren't followed.

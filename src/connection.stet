@@ -32,24 +32,30 @@ fn Rate.gap_micros(self) -> Int {
 // Asks the server for its rate.
 pub fn Connection.open(site: web.Site) -> Connection {
   api = web.Client { site }
-  rate = read_rate(ask_for_rate(api))
-  spacing = WindowLimit { n: 1, per: 1us * rate.gap_micros() }
+  (answer, requests) = ask_for_rate(api)
+  spacing = WindowLimit { n: 1, per: 1us * read_rate(answer).gap_micros() }
 
-  // That request counts too.
+  // Those requests count too. They weren't spaced by the rate, so each takes its turn now.
   var connection = Connection { api, spacing, window: Window.new() }
-  connection.count_request()
+  for _ in 0..requests {
+    connection.wait_for_turn()
+    connection.count_request()
+  }
+
   connection
 }
 
-// With no rate to go by, this only asks again if the server says when it may.
-fn ask_for_rate(api: web.Client) -> web.SendResult {
-  var answer = send_once(api, "/limits")
-  for _ in 1..max_attempts {
+// Returns the last answer, and the number of requests that it took. With no rate to go by, this
+// only asks again if the server says when it may.
+fn ask_for_rate(api: web.Client) -> (web.SendResult, Int) {
+  var answer = send_once(api, "/limits"), requests = 1
+  while requests < max_attempts {
     wait_as_asked(requested_wait(answer) else break)
     answer = send_once(api, "/limits")
+    requests += 1
   }
 
-  answer
+  (answer, requests)
 }
 
 fn read_rate(answer: web.SendResult) -> Rate fails Unavailable {

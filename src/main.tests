@@ -181,6 +181,15 @@ test "runs that follow one another keep to the rate together" {
   })
 }
 
+test "every request for the rate counts toward it, even one that's refused" {
+  Peers.max_requests = each(4, 5)
+  busy = FakeResponse { status: 503, headers: [("retry-after", "0")] }
+  Peers.replies["GET limits"] = List.filled(each(1..=3), busy)
+  with_batch(pair, () => {
+    for _ in 0..2 { expect run_command(command).stdout == pair_list }
+  })
+}
+
 test "a catalog that's down exits with 3" {
   with_batch(pair, () => {
     set_peer("catalog", :status(500))
