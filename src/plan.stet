@@ -18,6 +18,21 @@ pub type Flag =
 
 pub type Verdict = buildable(left: Spokes, right: Spokes) | flagged(List<Flag>)
 
+// The pattern that the batch gives for a side.
+spec fn pattern_of(wheel: Wheel, side: Side) -> Cross {
+  if side is :left { wheel.left_cross } else { wheel.right_cross }
+}
+
+spec fn can_be_laced(wheel: Wheel) -> Bool {
+  wheel.spokes % 2 == 0
+    and lacing.fault(wheel.spokes, wheel.left_cross) is none
+    and lacing.fault(wheel.spokes, wheel.right_cross) is none
+}
+
+spec fn build_of(wheel: Wheel, hub: Hub, rim: Rim) -> Build {
+  Build { hub, rim, spokes: wheel.spokes, rim_offset: wheel.rim_offset else 0.0 }
+}
+
 pub fn judge(wheel: Wheel, hub: Listing<Hub>, rim: Listing<Rim>, stock: Stock) -> Verdict {
   // A flagged wheel always says why.
   claim if result is :flagged(reasons) { not reasons.is_empty() }
@@ -34,6 +49,48 @@ pub fn judge(wheel: Wheel, hub: Listing<Hub>, rim: Listing<Rim>, stock: Stock) -
     wheel.spokes % 2 == 0
       and stock.choose(left.needed) == left.stocked
       and stock.choose(right.needed) == right.stocked
+  }
+
+  // Each side needs the length for its own flange and pattern, with the wheel's rim and offset.
+  claim if result is :buildable(left, right) {
+    can_be_laced(wheel)
+      and hub is :listed(h)
+      and rim is :listed(r)
+      and build_of(wheel, h, r).spoke_length(:left, wheel.left_cross) == left.needed
+      and build_of(wheel, h, r).spoke_length(:right, wheel.right_cross) == right.needed
+  }
+
+  // A good wheel is buildable.
+  claim if can_be_laced(wheel)
+      and hub is :listed(h)
+      and rim is :listed(r)
+      and build_of(wheel, h, r).spoke_length(:left, wheel.left_cross) returns left
+      and build_of(wheel, h, r).spoke_length(:right, wheel.right_cross) returns right
+      and stock.choose(left) is not none
+      and stock.choose(right) is not none {
+    result is :buildable(_, _)
+  }
+
+  // A wheel has each flag that's true of it, and no other.
+  claim every flag: Flag {
+    (result is :flagged(reasons) and reasons.has(flag)) == match flag {
+      :odd_spoke_count => wheel.spokes % 2 == 1
+      :pattern(side, cross, fault) =>
+        cross == pattern_of(wheel, side) and lacing.fault(wheel.spokes, cross) == fault
+      :no_hub(why) => hub == :absent(why)
+      :no_rim(why) => rim == :absent(why)
+      :misfit(side, reason) => can_be_laced(wheel)
+        and hub is :listed(h)
+        and rim is :listed(r)
+        and build_of(wheel, h, r).spoke_length(side, pattern_of(wheel, side)) fails misfit
+        and misfit == reason
+      :not_stocked(side, needed) => can_be_laced(wheel)
+        and hub is :listed(h)
+        and rim is :listed(r)
+        and build_of(wheel, h, r).spoke_length(side, pattern_of(wheel, side)) returns length
+        and length == needed
+        and stock.choose(needed) is none
+    }
   }
 
   var flags = List<Flag>()
