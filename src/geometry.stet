@@ -1,6 +1,6 @@
 // Works out how long a spoke has to be.
 import ./lacing { Cross, SpokeCount }
-import ./parts { Hub, Rim, Side }
+import ./parts { Flange, Hub, Rim, Side }
 
 // Lengths are exact hundredths of a millimeter, so that a tie or the edge of a tolerance doesn't
 // turn on a float's last bit.
@@ -24,8 +24,46 @@ fn Build.bracing(self, side: Side) -> F64 {
   }
 }
 
+// The claims pick a side's flange for themselves, so that they don't share a slip with the code.
+spec fn flange_of(hub: Hub, side: Side) -> Flange {
+  if side is :left { hub.left } else { hub.right }
+}
+
+// The straight line from a spoke's hole in the flange to its hole in the rim, less half of the
+// flange's hole. The axle is the third axis, and runs from the hub's middle toward that flange.
+spec fn unrounded_length(build: Build, side: Side, cross: Cross) -> F64 {
+  flange = flange_of(build.hub, side)
+  angle = (F64(720 * cross) / F64(build.spokes)).to_radians()
+  x = build.rim.effective_diameter / 2.0 - flange.flange_diameter / 2.0 * angle.cos()
+  y = flange.flange_diameter / 2.0 * angle.sin()
+  z = if side is :left {
+    flange.flange_offset - build.rim_offset
+  } else {
+    flange.flange_offset + build.rim_offset
+  }
+
+  (x * x + y * y + z * z).sqrt() - build.hub.spoke_hole_diameter / 2.0
+}
+
 // Returns the length of a side's spokes, from the inside of the elbow to the end of the thread.
 pub fn Build.spoke_length(self, side: Side, cross: Cross) -> Length fails Misfit {
+  claim if succeeds {
+    Millimeters.from_float(unrounded_length(self, side, cross), :half_even) == result
+  }
+
+  // A side has a length unless its flange's holes reach the rim, or the rim's holes reach its
+  // flange.
+  spec flange = flange_of(@hub, side)
+  spec outward_offset = if side is :left { @rim_offset } else { -@rim_offset }
+  claim if flange.flange_diameter / 2.0 + @hub.spoke_hole_diameter / 2.0
+      >= @rim.effective_diameter / 2.0 {
+    fails :flange_too_large
+  } else if outward_offset >= flange.flange_offset {
+    fails :not_braced
+  } else {
+    succeeds
+  }
+
   flange_radius = @hub.flange(side).flange_diameter / 2.0
   hole_radius = @hub.spoke_hole_diameter / 2.0
   rim_radius = @rim.effective_diameter / 2.0

@@ -1,5 +1,4 @@
 import math { pi }
-import ./parts { Flange }
 
 const rear_hub = Hub {
   left: Flange { flange_diameter: 58.0, flange_offset: 35.0 },
