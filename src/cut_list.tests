@@ -2,6 +2,8 @@ fn wheel_named(name: Str, spokes: lacing.SpokeCount = 32) -> Wheel {
   Wheel { name, hub: "H", rim: "R", spokes, left_cross: 3, right_cross: 3 }
 }
 
+fn render(outcomes: [Outcome]) -> Text { CutList.of(outcomes).render() }
+
 const short = Spokes { needed: 290.46, stocked: 290 }
 const long = Spokes { needed: 292.9, stocked: 292.5 }
 

@@ -9,7 +9,7 @@ import system
 import web
 import ./batch { Wheel }
 import ./catalog { Catalog }
-import ./cut_list { Outcome }
+import ./cut_list { CutList, Outcome }
 import ./geometry { Length }
 import ./plan
 import ./stock { Stock }
@@ -57,6 +57,12 @@ fn catalog_site() -> web.Site {
 }
 
 fn judge_all(wheels: [Wheel], edit parts: Catalog, shelf: Stock) -> List<Outcome> {
+  // Each wheel has one verdict, in the batch's order.
+  claim if succeeds { identical(result.map(outcome => outcome.wheel), wheels) }
+  claim if succeeds {
+    every outcome in result { outcome.is_evenly_split() }
+  }
+
   var outcomes = List<Outcome>()
   for wheel in wheels {
     found = parts.look_up(wheel.hub, wheel.rim) catch e { fail Failure.catalog_failed(e.reason) }
@@ -83,13 +89,27 @@ fn run(options: Options) -> u8 {
 
 // Returns the exit code, which is 1 if any wheel is flagged.
 fn print_cut_list(wheels: [Wheel], edit parts: Catalog, shelf: Stock) -> u8 {
+  // All that's printed is the list for the whole batch.
+  claim io.write_stdout.calls.size <= 1
+  claim before io.write_stdout(text) {
+    any judge_all(judged, _, stock) returned outcomes {
+      identical(judged, wheels) and stock == shelf and text == CutList.of(outcomes).render().bytes
+    }
+  }
+
+  claim if succeeds {
+    io.write_stdout returned _ and any judge_all returned outcomes {
+      result == if outcomes.any(outcome => outcome.verdict is :flagged(_)) { 1 } else { 0 }
+    }
+  }
+
   // Nothing is printed until every wheel is looked up, so nobody orders from part of a list.
-  outcomes = judge_all(wheels, edit parts, shelf)
-  io.write_stdout(cut_list.render(outcomes)) catch e {
+  list = CutList.of(judge_all(wheels, edit parts, shelf))
+  io.write_stdout(list.render()) catch e {
     fail Failure.write_failed("the cut list is incomplete: {e.text()}")
   }
 
-  if cut_list.flagged_count(outcomes) > 0 { 1 } else { 0 }
+  if list.has_flags() { 1 } else { 0 }
 }
 
 // Prints the failure's message, and returns its exit code.
