@@ -4,13 +4,35 @@
 // the network can't bunch them up, and a run can leave the server ready for the next by waiting out
 // one gap.
 import json { Json }
-import rate_limit { Window, WindowLimit }
+import rate_limit { Window, WindowLimit, micros_of }
 import tasks
 import web
 
 const max_attempts = 4
 
-pub type Connection { api: web.Client, spacing: WindowLimit, window: Window }
+// A copy would have turns of its own, so there can't be one.
+pub unique type Connection { api: web.Client, spacing: WindowLimit, window: Window }
+  claim is_busy_for_a_gap(@window, @spacing)
+
+  // The gap never changes, and a turn is never brought forward.
+  claim every method {
+    @spacing == old @spacing and @next_turn() >= old @next_turn()
+  }
+
+// The window allows nothing until a whole gap after the last request that it counted.
+spec fn is_busy_for_a_gap(window: Window, spacing: WindowLimit) -> Bool {
+  spacing.n == 1
+    and window.is_well_formed(spacing)
+    and window.used_at(spacing, window.last_seen_micros() + spacing.per.micros() - 1) > 0
+}
+
+// When the next request may be sent, in microseconds on the monotonic clock.
+spec fn Connection.next_turn(self) -> Int { @window.last_seen_micros() + @spacing.per.micros() }
+
+// The clock has been read, and showed this time or a later one.
+spec fn clock_has_reached(time: Int) -> Bool {
+  any Clock.monotonic returned now { micros_of(now) >= time }
+}
 
 pub data Exchange { sent_at: MonotonicTime, answer: web.SendResult }
 
@@ -29,17 +51,41 @@ fn Rate.gap_micros(self) -> Int {
   (@per_seconds * 1_000_000).ceil_div(@requests)
 }
 
+// Requests that are a gap apart keep to the rate: no period holds one more than it allows.
+pub proof fn spaced_requests_keep_to_rate(rate: Rate, times: [Int], first: Int) {
+  require every i in 1..times.size { times[i] - times[i - 1] >= rate.gap_micros() }
+  require 0 <= first and first + rate.requests < times.size
+  claim times[first + rate.requests] - times[first] >= rate.per_seconds * 1_000_000
+
+  prove every n in 0..=rate.requests { times[first + n] - times[first] >= n * rate.gap_micros() }
+}
+
 // Asks the server for its rate.
 pub fn Connection.open(site: web.Site) -> Connection {
+  // The gap is the one for the rate that the server stated, and the first lookup waits for it too.
+  claim if succeeds {
+    any read_rate returned rate { result.spacing.per.micros() == rate.gap_micros() }
+  }
+
+  claim if succeeds {
+    after ask_for_rate returned _ {
+      any Clock.monotonic returned now {
+        result.next_turn() >= micros_of(now) + result.spacing.per.micros()
+      }
+    }
+  }
+
   api = web.Client { site }
   (answer, requests) = ask_for_rate(api)
   spacing = WindowLimit { n: 1, per: 1us * read_rate(answer).gap_micros() }
 
   // Those requests count too. They weren't spaced by the rate, so each takes its turn now.
-  var connection = Connection { api, spacing, window: Window.new() }
-  for _ in 0..requests {
+  var window = Window.new()
+  count_request(edit window, spacing)
+  var connection = Connection { api, spacing, window }
+  for _ in 1..requests {
     connection.wait_for_turn()
-    connection.count_request()
+    count_request(edit connection.window, spacing)
   }
 
   connection
@@ -107,32 +153,60 @@ fn wait_as_asked(delay: Duration) {
 }
 
 fn Connection.send_in_turn(edit self, path: Url) -> Exchange {
+  // It sends one request, once its turn has come, and the next turn is a whole gap after the
+  // answer.
+  claim send_once.calls.size <= 1
+  claim before send_once { clock_has_reached(old @next_turn()) }
+  claim after send_once returned _ {
+    any Clock.monotonic returned now { @next_turn() >= micros_of(now) + @spacing.per.micros() }
+  }
+
   @wait_for_turn()
   sent_at = Clock.monotonic()
   answer = send_once(@api, path)
-  @count_request()
+  count_request(edit @window, @spacing)
   Exchange { sent_at, answer }
 }
 
 // Waits until another request would be allowed, so that the next run can start at once.
-pub fn Connection.finish(self) { @wait_for_turn() }
+pub fn Connection.finish(self) {
+  claim if succeeds { clock_has_reached(@next_turn()) }
+
+  @wait_for_turn()
+}
 
 fn Connection.wait_for_turn(self) {
+  claim if succeeds { clock_has_reached(@next_turn()) }
+
   loop {
-    delay = @window.time_until_refill(@spacing, Clock.monotonic())
-    if delay <= 0s { return }
-    sleep(delay)
+    now = Clock.monotonic()
+    proof rate_limit.used_never_grows(@window, @spacing, micros_of(now), @next_turn() - 1)
+    if @window.remaining(@spacing, now) > 0 { return }
+    sleep(@window.time_until_refill(@spacing, now))
   }
 }
 
-fn Connection.count_request(edit self) {
-  if @window.try_take(@spacing, Clock.monotonic()) is :wait(_) {
-    panic("a request was sent before its turn")
+// Counts a request whose answer has just come.
+fn count_request(edit window: Window, spacing: WindowLimit) {
+  proved require spacing.n == 1 and window.is_well_formed(spacing)
+  claim is_busy_for_a_gap(window, spacing)
+  claim any Clock.monotonic returned now {
+    window.last_seen_micros() == max(old window.last_seen_micros(), micros_of(now))
   }
+
+  now = Clock.monotonic()
+  spec before = window
+  if window.try_take(spacing, now) is :wait(_) { panic("a request was sent before its turn") }
+  proof rate_limit.take_keeps_well_formed(before, window, spacing, now, 1)
+  spec last_busy = window.last_seen_micros() + spacing.per.micros() - 1
+  proof rate_limit.take_counts_once(before, window, spacing, now, 1, last_busy)
 }
 
 // Without `:once`, the client resends a GET whose connection closes, and doesn't wait for a turn.
 fn send_once(api: web.Client, path: Url) -> web.SendResult {
+  claim Http.send.calls.size <= 1
+  claim before Http.send(_, _, request) { request.effect is :once }
+
   api.send(path, web.Request { effect: :once })
 }
 

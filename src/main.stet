@@ -9,10 +9,23 @@ import system
 import web
 import ./batch { Wheel }
 import ./catalog { Catalog }
+import ./connection
 import ./cut_list { CutList, Outcome }
 import ./geometry { Length }
 import ./plan
 import ./stock { Stock }
+
+// A run has one connection to the catalog. Apart from those that ask for the rate as it opens,
+// every request waits for its turn.
+claim before connection.Connection.open { not connection.Connection.open called }
+claim never uses Http except [connection.send_once]
+
+claim never uses connection.send_once except [
+  connection.ask_for_rate,
+  connection.Connection.send_in_turn,
+]
+
+claim never uses connection.ask_for_rate except [connection.Connection.open]
 
 // Prints a spoke cut list for a batch of wheels, using the parts catalog at CATALOG_URL.
 data Options {
