@@ -76,6 +76,26 @@ fn judge_all(wheels: [Wheel], edit parts: Catalog, shelf: Stock) -> List<Outcome
     every outcome in result { outcome.is_evenly_split() }
   }
 
+  claim if succeeds {
+    every outcome in result {
+      any plan.judge(wheel, _, _, _) returned verdict {
+        identical(wheel, outcome.wheel) and identical(verdict, outcome.verdict)
+      }
+    }
+  }
+
+  // A wheel is judged by its own hub and rim, from the latest lookup, and with no wait in between.
+  claim before plan.judge(wheel, hub, rim, stock) {
+    last Catalog.look_up(_, hub_model, rim_model) returned found
+      and hub_model == wheel.hub
+      and rim_model == wheel.rim
+      and identical(hub, found.hub)
+      and identical(rim, found.rim)
+      and stock == shelf
+  }
+
+  claim never uses tasks except [Catalog.look_up]
+
   var outcomes = List<Outcome>()
   for wheel in wheels {
     found = parts.look_up(wheel.hub, wheel.rim) catch e { fail Failure.catalog_failed(e.reason) }
