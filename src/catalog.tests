@@ -219,6 +219,18 @@ test "an answer that mustn't be stored is used once" {
     == (listed_rim, revised_rim)
 }
 
+test "an unknown model expires too" {
+  replies = [open_reply(404, "", "cache-control: max-age=60\r\n"), reply(200, rim_602)]
+  session = with_catalog(replies, catalog => [0s, 59s, 1s].map(d => rim_after(edit catalog, d)))
+  expect session.result == [:absent(:unknown), :absent(:unknown), listed_rim]
+}
+
+test "a lifetime too long for the clock doesn't wrap around" {
+  replies = [open_reply(200, rim_602, "cache-control: max-age={Int.max_value()}\r\n")]
+  expect with_catalog(replies, catalog => (catalog.rim("R"), rim_after(edit catalog, 30m))).result
+    == (listed_rim, listed_rim)
+}
+
 test "an expired model isn't used even when the catalog is down" {
   replies = [reply(200, rim_602)] + List.filled(4, reply(503))
   expect with_catalog(replies, catalog => (catalog.rim("R"), rim_after(edit catalog, 10m))).result

@@ -13,6 +13,7 @@ data Arrival { route: Text, at: MonotonicTime }
 
 shared type FakeCatalog {
   max_requests: Int = 3,
+  cache_control: Text? = none,
   requests: List<Arrival> = [],
   replies: Map<Text, List<FakeResponse>> = Map(),  // by route, to give ahead of the usual answer
 }
@@ -34,15 +35,21 @@ FakeCatalog is Peers {
       return queue.remove(0)
     }
 
-    match request.route {
-      ["GET", "limits"] => FakeResponse {
-        body: "\{\"requests\": {@max_requests}, \"per_seconds\": 10}",
-      }
-      ["GET", "hubs", "F-10"] => FakeResponse { body: hub_json((38, 34), (38, 34)) }
-      ["GET", "hubs", "R-10"] => FakeResponse { body: hub_json((58, 35), (45, 19)) }
-      ["GET", "rims", "Open 700"] => FakeResponse { body: `{"effective_diameter": 602}` }
-      else => FakeResponse { status: 404 }
+    var response = @usual_answer(request)
+    if @cache_control is some(rule) { response.headers.push(("cache-control", rule)) }
+    response
+  }
+}
+
+fn FakeCatalog.usual_answer(self, request: PeerRequest) -> FakeResponse {
+  match request.route {
+    ["GET", "limits"] => FakeResponse {
+      body: "\{\"requests\": {@max_requests}, \"per_seconds\": 10}",
     }
+    ["GET", "hubs", "F-10"] => FakeResponse { body: hub_json((38, 34), (38, 34)) }
+    ["GET", "hubs", "R-10"] => FakeResponse { body: hub_json((58, 35), (45, 19)) }
+    ["GET", "rims", "Open 700"] => FakeResponse { body: `{"effective_diameter": 602}` }
+    else => FakeResponse { status: 404 }
   }
 }
 
@@ -154,6 +161,7 @@ test "bad input is refused before the catalog is asked" {
   with_batch(pair, () => {
     expect run_command("gone.csv --stock stock.txt") == refusal("gone.csv: no such file or folder")
     expect run_command("CATALOG_URL= {command}") == refusal("CATALOG_URL isn't set")
+    expect run_command("CATALOG_URL=catalog {command}").exit_code == 2
 
     write_file("stock.txt", "290\nlong\n")
     expect run_command(command)
@@ -162,6 +170,13 @@ test "bad input is refused before the catalog is asked" {
     write_file("batch.csv", "{header}{pair}{pair}")
     expect run_command(command)
       == refusal(`batch file: line 4: there's already a wheel named "front"`)
+
+    write_file("batch.csv", "")
+    expect run_command(command) == refusal("batch file: there's no header row")
+
+    write_file("batch.csv", header.replace("offset", "ofset") + pair)
+    expect run_command(command)
+      == refusal(`batch file: the header has an unknown column, "rim_ofset"`)
     expect Peers.requests.is_empty()
   })
 }
@@ -178,6 +193,16 @@ test "runs that follow one another keep to the rate together" {
   Peers.max_requests = each(1, 3, 7)
   with_batch(pair, () => {
     for _ in 0..3 { expect run_command(command).stdout == pair_list }
+  })
+}
+
+test "a run that fails leaves the catalog ready for the next" {
+  Peers.max_requests = 1
+  Peers.replies["GET rims Open 700"] = [FakeResponse { status: 403 }]
+  with_batch(pair, () => {
+    stderr = "spokes: can't look up rim \"Open 700\": answered 403\n"
+    expect run_command(command) == CommandResult { exit_code: 3, stderr }
+    expect run_command(command).stdout == pair_list
   })
 }
 
@@ -199,6 +224,7 @@ test "a catalog that's down exits with 3" {
 }
 
 test "whatever fails, the rate is kept, and the list is whole or isn't printed" {
+  Peers.cache_control = each(none, some("max-age=1"), some("no-store"))
   with_batch(pair, () => {
     run = simulate(() => run_command(command))
     expect run.stdout == pair_list or (run.stdout == "" and run.exit_code != 0)
