@@ -123,7 +123,7 @@ pub fn CutList.render(self) -> Text {
   }
 
   for outcome in @flagged {
-    :flagged(flags) = outcome.verdict else continue
+    :flagged(flags) = outcome.verdict else panic("only flagged wheels are in this list")
     lines.push("CAN'T BUILD {outcome.wheel.name}")
     for flag in flags { lines.push("  {explain(flag, outcome.wheel)}") }
     lines.push("")
