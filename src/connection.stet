@@ -156,6 +156,10 @@ fn Connection.send_in_turn(edit self, path: Url) -> Exchange {
   // It sends one request, once its turn has come, and the next turn is a whole gap after the
   // answer.
   claim send_once.calls.size <= 1
+  claim if succeeds {
+    any send_once(_, asked) returned answer { asked == path and identical(answer, result.answer) }
+  }
+
   claim before send_once { clock_has_reached(old @next_turn()) }
   claim after send_once returned _ {
     any Clock.monotonic returned now { @next_turn() >= micros_of(now) + @spacing.per.micros() }
@@ -204,6 +208,10 @@ fn count_request(edit window: Window, spacing: WindowLimit) {
 
 // Without `:once`, the client resends a GET whose connection closes, and doesn't wait for a turn.
 fn send_once(api: web.Client, path: Url) -> web.SendResult {
+  claim any web.Client.send(_, asked, _) returned answer {
+    asked == path and identical(answer, result)
+  }
+
   claim Http.send.calls.size <= 1
   claim before Http.send(_, _, request) { request.effect is :once }
 

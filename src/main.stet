@@ -123,6 +123,7 @@ fn run(options: Options) -> u8 {
 // Returns the exit code, which is 1 if any wheel is flagged.
 fn print_cut_list(wheels: [Wheel], edit parts: Catalog, shelf: Stock) -> u8 {
   // All that's printed is the list for the whole batch.
+  claim never uses Stdout except [io.write_stdout]
   claim io.write_stdout.calls.size <= 1
   claim before io.write_stdout(text) {
     any judge_all(judged, _, stock) returned outcomes {
