@@ -297,6 +297,20 @@ test "a rim that expires while its hub is asked for again is asked for again too
   expect with_catalog(replies, catalog => sizes(edit catalog)).result == (2.0, 604.0)
 }
 
+test "a hub that expires a second time, during another wait for its rim, isn't used" {
+  replies = [
+    hub_reply(1, lasting),
+    refusal(900),
+    rim_reply(602, lasting),
+    refusal(900),
+    hub_reply(2, lasting),
+    refusal(1_200),
+    rim_reply(604, lasting),
+    hub_reply(3, lasting),
+  ]
+  expect with_catalog(replies, catalog => sizes(edit catalog)).result == (3.0, 604.0)
+}
+
 test "a hub that has expired isn't used if it can't be fetched again" {
   replies = [hub_reply(1, brief), refusal(3), rim_reply(602, lasting), reply(403)]
   expect with_catalog(replies, catalog => sizes(edit catalog)).result is none
