@@ -1,4 +1,5 @@
 // These tests script the catalog server's side of each connection, on a simulated network.
+import arrays
 import client
 import fake_net
 import tasks
@@ -325,4 +326,71 @@ test "parts that mustn't be stored are each asked for once for every wheel" {
 test "parts that can't last from one turn to the next are asked for twice, and then used" {
   replies = [rate(1, 5)] + [1, 2].flat_map(n => [hub_reply(n, brief), rim_reply(600 + n, brief)])
   expect with_server(replies, catalog => sizes(edit catalog)).result == (2.0, 602.0)
+}
+
+// ## Expiry, whatever the refusals
+
+type Lifetime = Int where 1 <= it <= 6  // in seconds
+type Wait = Int where 0 <= it <= 8      // likewise
+type Turns = List<Wait?> where it.size <= 16
+
+// The server numbers its requests, and a part carries that number as one of its sizes.
+data Use { parts: [Int; 2], at_ms: Int }
+
+// Looks up three wheels, or as many as it can.
+fn use_numbered_parts() -> List<Use> {
+  start = Clock.monotonic()
+  var uses = List<Use>()
+  var catalog = Catalog.open(web.site("http://catalog:80")) catch _ { panic("the rate is given") }
+  for _ in 0..3 {
+    (hub, rim) = sizes(edit catalog) catch _ { break }
+    parts = arrays.map([hub, rim], size => size.to_int() else panic("it's a request's number"))
+    uses.push(Use { parts, at_ms: (Clock.monotonic() - start).ms() })
+  }
+
+  uses
+}
+
+// A turn comes every 2 s, and the server either answers it or refuses it with a wait.
+test "a part is fresh when it's used, unless neither lasts from one turn to the next" (
+  hub_lifetime: Lifetime,
+  rim_lifetime: Lifetime,
+  turns: Turns,
+) {
+  var arrivals_ms = List<Int>(), refusals = 0
+  outcome = with_peers(
+    1h,
+    [test_peers.Server { port: 80 }],
+    [],
+    (event, received) => {
+      message = test_peers.read_http_message(edit received) else return []
+      number = arrivals_ms.size
+      arrivals_ms.push(event.at_ms)
+      if number == 0 { return rate(1, 2) }
+      if turns.get(number - 1) is some(some(wait)) {
+        refusals += 1
+        return refusal(wait)
+      }
+
+      if message.starts_with("GET /hubs/") {
+        hub_reply(number, "max-age={hub_lifetime}")
+      } else {
+        rim_reply(number, "max-age={rim_lifetime}")
+      }
+    },
+    () => use_numbered_parts(),
+  )
+
+  uses = outcome.result else panic("the lookups didn't finish")
+  expect uses.size == 3 or refusals > 3
+  for use in uses {
+    for (number, lifetime) in [(use.parts[0], hub_lifetime), (use.parts[1], rim_lifetime)] {
+      age_ms = use.at_ms - arrivals_ms[number]
+      if max(hub_lifetime, rim_lifetime) > 2 {
+        expect age_ms < lifetime * 1_000
+      } else {
+        expect age_ms < 2_050  // It's no older than the turn before.
+      }
+    }
+  }
 }
