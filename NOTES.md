@@ -45,6 +45,7 @@
 - A model expires as its Cache-Control, Expires and Age headers say, or else after ten minutes. An
   unknown model is cached in the same way.
 - A model is used when its wheel's lengths are worked out, and not when the list is printed. A hub or
-  rim that expires while its wheel waits for the other is asked for again, once for that wheel. An
-  answer that has already expired when it arrives isn't cached, and serves one wheel.
+  rim that expires while its wheel waits for the other is asked for again, until both are fresh or
+  both have been renewed with no retry. After eight renewals for one wheel, the catalog has failed.
+- An answer that has already expired when it arrives isn't cached, and serves one wheel.
 - The cache holds 10,000 hubs and 10,000 rims, and then drops the one that was used longest ago.

@@ -9,6 +9,9 @@ import ./parts { Hub, Listing, Rim }
 // This many hubs are kept, and as many rims.
 const max_cached_models = 10_000
 
+// A wheel's parts are asked for again this many times between them, which outlasts three refusals.
+const max_renewals = 8
+
 pub type Catalog { server: Connection, hubs: Lru<Text, Cached<Hub>>, rims: Lru<Text, Cached<Rim>> }
   claim can_store(@hubs) and can_store(@rims)
 
@@ -88,8 +91,9 @@ spec fn was_rim_fetched(model: Text, answer: Answer<Rim>) -> Bool {
 
 // Returns one wheel's hub and rim, which have to be used at once.
 //
-// Either may expire while the other is fetched, and is then asked for again. That's done only once
-// for each, since a catalog's answers may not last from one of its turns to the next.
+// Either may expire while the other is fetched, and is then asked for again. A catalog's answers
+// may not last from one of its turns to the next, so that stops once both are renewed with no
+// retry.
 pub fn Catalog.look_up(edit self, hub_model: Text, rim_model: Text) -> Parts {
   // A part was either fetched for this wheel, or hasn't expired by the last reading of the clock.
   claim if succeeds {
@@ -120,7 +124,7 @@ pub fn Catalog.look_up(edit self, hub_model: Text, rim_model: Text) -> Parts {
   claim before Catalog.fetch_rim(_, model) { model == rim_model and is_due(old @rims, model) }
 
   var hub = @look_up_hub(hub_model), rim = @look_up_rim(rim_model)
-  var is_hub_renewed = false, is_rim_renewed = false
+  var is_hub_renewed = false, is_rim_renewed = false, renewals = 0
   loop {
     invariant was_hub_fetched(hub_model, hub)
       or (not is_hub_renewed and holds(old @hubs, hub_model, hub))
@@ -132,14 +136,29 @@ pub fn Catalog.look_up(edit self, hub_model: Text, rim_model: Text) -> Parts {
     invariant Catalog.fetch_rim called or gains_nothing(@rims, old @rims)
 
     now = read_clock()
-    if hub.has_lapsed(now) and not is_hub_renewed {
+    is_hub_due = hub.has_lapsed(now) and not is_hub_renewed
+    is_rim_due = rim.has_lapsed(now) and not is_rim_renewed
+    if not is_hub_due and not is_rim_due { return Parts { hub: hub.listing(), rim: rim.listing() } }
+    if renewals == max_renewals {
+      fail Unavailable {
+        reason: "hub \"{hub_model}\" and rim \"{rim_model}\" keep expiring before both are there",
+      }
+    }
+
+    renewals += 1
+    earlier_retries = @server.retries
+    if is_hub_due {
       hub = @fetch_hub(hub_model)
       is_hub_renewed = true
-    } else if rim.has_lapsed(now) and not is_rim_renewed {
+    } else {
       rim = @fetch_rim(rim_model)
       is_rim_renewed = true
-    } else {
-      return Parts { hub: hub.listing(), rim: rim.listing() }
+    }
+
+    // A part that expires during a retry may well last through a single turn.
+    if @server.retries > earlier_retries {
+      is_hub_renewed = false
+      is_rim_renewed = false
     }
   }
 }

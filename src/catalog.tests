@@ -312,6 +312,15 @@ test "a hub that expires a second time, during another wait for its rim, isn't u
   expect with_catalog(replies, catalog => sizes(edit catalog)).result == (3.0, 604.0)
 }
 
+test "a wheel whose parts keep expiring during refusals is given up" {
+  var replies: List<List<Step>> = [hub_reply(1, brief), refusal(3), rim_reply(602, brief)]
+  for _ in 0..4 {
+    replies.extend([refusal(3), hub_reply(2, brief), refusal(3), rim_reply(604, brief)])
+  }
+
+  expect with_catalog(replies, catalog => sizes(edit catalog)).result is none
+}
+
 test "a hub that has expired isn't used if it can't be fetched again" {
   replies = [hub_reply(1, brief), refusal(3), rim_reply(602, lasting), reply(403)]
   expect with_catalog(replies, catalog => sizes(edit catalog)).result is none

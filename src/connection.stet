@@ -11,7 +11,12 @@ import web
 const max_attempts = 4
 
 // A copy would have turns of its own, so there can't be one.
-pub unique type Connection { api: web.Client, spacing: WindowLimit, window: Window }
+pub unique type Connection {
+  api: web.Client,
+  spacing: WindowLimit,
+  window: Window,
+  pub readonly retries: Int = 0,  // how many times a lookup has been tried again
+}
   claim is_busy_for_a_gap(@window, @spacing)
 
   // The gap never changes, and a turn is never brought forward.
@@ -125,6 +130,7 @@ pub fn Connection.get(edit self, path: Url) -> Exchange {
     }
 
     backoff *= 2
+    @retries += 1
     attempt = @send_in_turn(path)
   }
 
