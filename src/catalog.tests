@@ -157,6 +157,17 @@ test "a failure that may pass is tried again" {
     == listed_rim
 }
 
+// A reply with no length, whose body ends where the connection does.
+fn unframed_reply(body: Str) -> List<Step> {
+  [test_peers.send(5, "HTTP/1.1 200 OK\r\n\r\n{body}"), Step { action: :close }]
+}
+
+test "an entry with no length that breaks off is tried again, and isn't taken for a bad one" {
+  replies = [unframed_reply(`{"effective_diameter": 60`), reply(200, rim_602)]
+  expect with_catalog(replies, catalog => (catalog.rim("R"), catalog.rim("R"))).result
+    == (listed_rim, listed_rim)
+}
+
 test "a server that keeps failing is tried four times, with longer and longer waits" {
   session = with_catalog(List.filled(4, reply(503)), catalog => catalog.rim("R"))
   expect session.result is none
