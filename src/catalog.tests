@@ -168,6 +168,25 @@ test "an entry with no length that breaks off is tried again, and isn't taken fo
     == (listed_rim, listed_rim)
 }
 
+test "wherever a reply breaks off, and however it's framed, the whole entry is what's used" {
+  rest = each(
+    "\r\n{rim_602}",
+    "content-length: {rim_602.size}\r\n\r\n{rim_602}",
+    "transfer-encoding: chunked\r\n\r\n{rim_602.size.hex(2)}\r\n{rim_602}\r\n",
+  )
+  whole = "HTTP/1.1 200 OK\r\n{rest}"
+  cut_off: List<Step> = [test_peers.send(5, whole[..each(0..whole.size)]), Step { action: :close }]
+  expect with_catalog([cut_off, unframed_reply(rim_602)], catalog => catalog.rim("R")).result
+    == listed_rim
+}
+
+test "an entry that always breaks off fails the lookup, but one that's whole and bad doesn't" {
+  expect with_catalog(List.filled(4, unframed_reply("\{")), catalog => catalog.rim("R")).result
+    is none
+  expect with_catalog([unframed_reply("\{}")], catalog => catalog.rim("R")).result
+    is some(:absent(:unusable(_)))
+}
+
 test "a server that keeps failing is tried four times, with longer and longer waits" {
   session = with_catalog(List.filled(4, reply(503)), catalog => catalog.rim("R"))
   expect session.result is none
