@@ -120,7 +120,7 @@ fn read_rate(answer: web.SendResult) -> Rate fails Unavailable {
 
 // Tries again after a failure that may pass, and returns the last attempt.
 pub fn Connection.get(edit self, path: Url) -> Exchange {
-  var attempt = @send_in_turn(path), backoff = 1s
+  var attempt = mark_if_cut_off(@send_in_turn(path)), backoff = 1s
   for _ in 1..max_attempts {
     if not may_pass(attempt.answer) { break }
     if requested_wait(attempt.answer) is some(delay) {
@@ -131,10 +131,24 @@ pub fn Connection.get(edit self, path: Url) -> Exchange {
 
     backoff *= 2
     @retries += 1
-    attempt = @send_in_turn(path)
+    attempt = mark_if_cut_off(@send_in_turn(path))
   }
 
   attempt
+}
+
+// A body with no length ends where its connection does, so only its JSON shows that it's whole.
+fn mark_if_cut_off(take exchange: Exchange) -> Exchange {
+  is_cut_off = exchange.answer is :response(response)
+    and response.status == 200
+    and response.maybe_truncated
+    and json.find_error(response.body, from_request: false) is some(e)
+    and e.cause is :not_json
+  if is_cut_off {
+    Exchange { ..exchange, answer: :truncated(200, :ended_early) }
+  } else {
+    exchange
+  }
 }
 
 fn may_pass(answer: web.SendResult) -> Bool {
