@@ -137,6 +137,14 @@ test "forty identical wheels ask about each model once, even one that isn't ther
   })
 }
 
+test "a hub whose spoke hole is null gets the usual one" {
+  body = hub_json((58, 35), (45, 19)).replace("}}", `}, "spoke_hole_diameter": null}`)
+  Peers.replies["GET hubs R-10"] = [FakeResponse { body }]
+  with_batch(pair, () => {
+    expect run_command(command) == CommandResult { stdout: pair_list }
+  })
+}
+
 test "a cached hub that expires while its wheel waits for a rim isn't used" {
   Peers.max_requests = 1_000
   Peers.replies["GET hubs R-10"] = [
