@@ -37,6 +37,8 @@ def flange():
 hubs = {f"Hub {i}/é": {"left": flange(), "right": flange()} for i in range(40)}
 for hub in list(hubs.values())[::2]:
     hub["spoke_hole_diameter"] = rng.randint(0, 35) / 10
+for hub in list(hubs.values())[1::4]:
+    hub["spoke_hole_diameter"] = None  # The rest leave it out.
 rims = {f"Rim #{i}?": {"effective_diameter": rng.randint(5300, 6200) / 10} for i in range(30)}
 rims["tiny"] = {"effective_diameter": 55.05}  # Only some flanges fit inside it.
 
@@ -90,7 +92,8 @@ def millimeters(length):
 def spokes_for(wheel, side, stock, tolerance):
     """Returns one side's needed and stocked lengths in hundredths, or else why it has none."""
     hub, rim_radius = hubs[wheel["hub"]], rims[wheel["rim"]]["effective_diameter"] / 2
-    radius, hole_radius = hub[side]["flange_diameter"] / 2, hub.get("spoke_hole_diameter", 2.6) / 2
+    hole = hub.get("spoke_hole_diameter")
+    radius, hole_radius = hub[side]["flange_diameter"] / 2, (2.6 if hole is None else hole) / 2
     angle = math.tau * wheel[f"{side}_cross"] / (wheel["spokes"] / 2)
     leftward = hub[side]["flange_offset"] * (1 if side == "left" else -1)
     rim_offset = wheel["rim_offset"] or 0
