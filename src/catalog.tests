@@ -300,7 +300,7 @@ fn rim_reply(diameter: Int, cache_control: Str) -> List<Step> {
 fn sizes(edit catalog: Catalog, hub_model: Text = "H", rim_model: Text = "R") -> (F64, F64) {
   parts = catalog.look_up(hub_model, rim_model)
   (:listed(hub), :listed(rim)) = (parts.hub, parts.rim) else panic("both are listed")
-  (hub.spoke_hole_diameter, rim.effective_diameter)
+  (hub.spoke_hole(), rim.effective_diameter)
 }
 
 const brief = "max-age=1"

@@ -29,6 +29,8 @@ spec fn flange_of(hub: Hub, side: Side) -> Flange {
   if side is :left { hub.left } else { hub.right }
 }
 
+spec fn hole_of(hub: Hub) -> F64 { hub.spoke_hole_diameter else 2.6 }
+
 // The straight line from a spoke's hole in the flange to its hole in the rim, less half of the
 // flange's hole. The axle is the third axis, and runs from the hub's middle toward that flange.
 spec fn unrounded_length(build: Build, side: Side, cross: Cross) -> F64 {
@@ -42,7 +44,7 @@ spec fn unrounded_length(build: Build, side: Side, cross: Cross) -> F64 {
     flange.flange_offset + build.rim_offset
   }
 
-  (x * x + y * y + z * z).sqrt() - build.hub.spoke_hole_diameter / 2.0
+  (x * x + y * y + z * z).sqrt() - hole_of(build.hub) / 2.0
 }
 
 // Returns the length of a side's spokes, from the inside of the elbow to the end of the thread.
@@ -55,8 +57,7 @@ pub fn Build.spoke_length(self, side: Side, cross: Cross) -> Length fails Misfit
   // flange.
   spec flange = flange_of(@hub, side)
   spec outward_offset = if side is :left { @rim_offset } else { -@rim_offset }
-  claim if flange.flange_diameter / 2.0 + @hub.spoke_hole_diameter / 2.0
-      >= @rim.effective_diameter / 2.0 {
+  claim if flange.flange_diameter / 2.0 + hole_of(@hub) / 2.0 >= @rim.effective_diameter / 2.0 {
     fails :flange_too_large
   } else if outward_offset >= flange.flange_offset {
     fails :not_braced
@@ -65,7 +66,7 @@ pub fn Build.spoke_length(self, side: Side, cross: Cross) -> Length fails Misfit
   }
 
   flange_radius = @hub.flange(side).flange_diameter / 2.0
-  hole_radius = @hub.spoke_hole_diameter / 2.0
+  hole_radius = @hub.spoke_hole() / 2.0
   rim_radius = @rim.effective_diameter / 2.0
   if flange_radius + hole_radius >= rim_radius { fail Misfit.flange_too_large }
 

@@ -46,8 +46,7 @@ test "any parts give a length or a misfit" (build: Build, side: Side, cross: Cro
   length = build.spoke_length(side, cross) catch _ { return }
   expect F64(length) + 0.01
     >= (
-      build.rim.effective_diameter - build.hub.flange(side).flange_diameter
-        - build.hub.spoke_hole_diameter
+      build.rim.effective_diameter - build.hub.flange(side).flange_diameter - build.hub.spoke_hole()
     ) / 2.0
 }
 

@@ -13,8 +13,11 @@ pub data Flange {
   flange_offset: Distance,    // from the middle of the hub
 }
 
-pub data Hub { left: Flange, right: Flange, spoke_hole_diameter: Distance = 2.6 }
+pub data Hub { left: Flange, right: Flange, spoke_hole_diameter: Distance? = none }
 pub Hub is Json
+
+// A catalog that doesn't know the hole may leave it out, or give null.
+pub fn Hub.spoke_hole(self) -> Distance { @spoke_hole_diameter else 2.6 }
 
 pub data Rim { effective_diameter: Diameter }
 pub Rim is Json
