@@ -199,6 +199,21 @@ test "a refusal is followed by the wait that it asks for" {
   expect 30_000 <= gaps_ms(session.requests)[0] < 30_050
 }
 
+test "a Retry-After date goes by the server's clock" {
+  headers = "date: Mon, 01 Jan 1990 09:00:00 GMT\r\nretry-after: Mon, 01 Jan 1990 09:00:30 GMT\r\n"
+  replies = [open_reply(429, "", headers), reply(200, rim_602)]
+  expect 30_000 <= gaps_ms(with_catalog(replies, catalog => catalog.rim("R")).requests)[0] < 30_050
+}
+
+test "a refusal whose body breaks off is still followed by the wait that it asks for" {
+  cut_off: List<Step> = [
+    test_peers.send(5, "HTTP/1.1 429 Busy\r\nretry-after: 30\r\ncontent-length: 99\r\n\r\nslow"),
+    Step { action: :close },
+  ]
+  session = with_catalog([cut_off, reply(200, rim_602)], catalog => catalog.rim("R"))
+  expect 30_000 <= gaps_ms(session.requests)[0] < 30_050
+}
+
 test "a retry waits for its turn, however short a wait was asked for" {
   replies = [rate(1, 20), refusal(0), reply(500), reply(200, rim_602)]
   expect gaps_ms(with_server(replies, catalog => catalog.rim("R")).requests)
