@@ -4,6 +4,7 @@ import client
 import fake_net
 import tasks
 import test_peers { Step, with_peers }
+import time
 import ./parts { Flange }
 
 with fake_net, Http = client.new_pool(quiet: true)
@@ -212,6 +213,30 @@ test "a refusal whose body breaks off is still followed by the wait that it asks
   ]
   session = with_catalog([cut_off, reply(200, rim_602)], catalog => catalog.rim("R"))
   expect 30_000 <= gaps_ms(session.requests)[0] < 30_050
+}
+
+type ClockError = Int where -7_200 <= it <= 7_200  // in seconds
+type LongWait = Int where 1 <= it <= 600           // likewise
+
+test "any refusal is followed by just the wait that it asks for" (
+  seconds: LongWait,
+  clock_error: ClockError,
+  is_date: Bool,
+  is_cut_off: Bool,
+  is_for_rate: Bool,
+) {
+  date = Clock.now() + 1s * clock_error
+  retry_after = if is_date { time.format_http(date + 1s * seconds) } else { "{seconds}" }
+  head = "HTTP/1.1 {each(429, 503)} Busy\r\ndate: {time.format_http(date)}\r\n"
+    + "retry-after: {retry_after}\r\nconnection: close\r\ncontent-length: 4\r\n\r\n"
+  body = if is_cut_off { "sl" } else { "slow" }
+
+  refused_at = if is_for_rate { 0 } else { 1 }
+  var replies: List<List<Step>> = [rate(10, 1), reply(200, rim_602)]
+  replies.insert(refused_at, [test_peers.send(5, head + body), Step { action: :close }])
+  session = with_server(replies, catalog => catalog.rim("R"))
+  expect session.result == listed_rim
+  expect 0 <= gaps_ms(session.requests)[refused_at] - 1_000 * seconds < 50
 }
 
 test "a retry waits for its turn, however short a wait was asked for" {
