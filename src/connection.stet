@@ -6,6 +6,7 @@
 import json { Json }
 import rate_limit { Window, WindowLimit, micros_of }
 import tasks
+import time
 import web
 
 const max_attempts = 4
@@ -137,11 +138,12 @@ pub fn Connection.get(edit self, path: Url) -> Exchange {
   attempt
 }
 
-// A body with no length ends where its connection does, so only its JSON shows that it's whole.
+// A body with no length ends where its connection does, and a huge one at the client's limit. So
+// only its JSON shows that it's whole.
 fn mark_if_cut_off(take exchange: Exchange) -> Exchange {
   is_cut_off = exchange.answer is :response(response)
     and response.status == 200
-    and response.maybe_truncated
+    and (response.maybe_truncated or response.truncated)
     and json.find_error(response.body, from_request: false) is some(e)
     and e.cause is :not_json
   if is_cut_off {
@@ -160,10 +162,14 @@ fn may_pass(answer: web.SendResult) -> Bool {
   }
 }
 
-// Returns the wait that a refusal's Retry-After asks for.
+// Returns the wait that a refusal's Retry-After asks for. A date counts from the server's own date
+// if it sent one, since the two clocks may differ.
 fn requested_wait(answer: web.SendResult) -> Duration? {
   :response(response) = answer else return none
-  if may_pass(answer) { response.retry_after(Clock.now()) } else { none }
+  if not may_pass(answer) { return none }
+
+  now = Clock.now()
+  response.retry_after(time.parse_http(response.header("date") else "", now) else now)
 }
 
 // The wait may be long, so the builder is told why nothing is happening.
@@ -227,6 +233,7 @@ fn count_request(edit window: Window, spacing: WindowLimit) {
 }
 
 // Without `:once`, the client resends a GET whose connection closes, and doesn't wait for a turn.
+// Without `truncate_body`, it drops the Retry-After of a refusal whose body breaks off.
 fn send_once(api: web.Client, path: Url) -> web.SendResult {
   claim any web.Client.send(_, asked, _) returned answer {
     asked == path and identical(answer, result)
@@ -235,7 +242,7 @@ fn send_once(api: web.Client, path: Url) -> web.SendResult {
   claim Http.send.calls.size <= 1
   claim before Http.send(_, _, request) { request.effect is :once }
 
-  api.send(path, web.Request { effect: :once })
+  api.send(path, web.Request { effect: :once, truncate_body: true })
 }
 
 fn sleep(delay: Duration) {
