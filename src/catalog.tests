@@ -252,6 +252,11 @@ test "the rate is asked for again if the server says when" {
   expect with_server(List.filled(4, refusal(1)), catalog => catalog.rim("R")).result is none
 }
 
+test "a Retry-After of 0 doesn't bring a burst of requests for the rate" {
+  replies = List.filled(3, refusal(0)) + [rate(2, 1), reply(200, rim_602)]
+  expect gaps_ms(with_server(replies, catalog => catalog.rim("R")).requests).all(gap => gap >= 500)
+}
+
 // ## The cache
 
 const revised_rim: Listing<Rim> = :listed(Rim { effective_diameter: 604.0 })
