@@ -257,6 +257,25 @@ test "a Retry-After of 0 doesn't bring a burst of requests for the rate" {
   expect gaps_ms(with_server(replies, catalog => catalog.rim("R")).requests).all(gap => gap >= 500)
 }
 
+type PerSecond = Int where 1 <= it <= 3
+type ShortWait = Int where 0 <= it <= 2
+type Refusals = List<ShortWait> where it.size <= 3
+
+test "a rate of one a second or more is kept from the first request, whatever is refused" (
+  per_second: PerSecond,
+  of_rate: Refusals,
+  of_rim: Refusals,
+) {
+  replies = of_rate.map(wait => refusal(wait))
+    + [rate(per_second, 1)]
+    + of_rim.map(wait => refusal(wait))
+    + [reply(200, rim_602)]
+  requests = with_server(replies, catalog => catalog.rim("R")).requests
+  for i in per_second..requests.size {
+    expect requests[i].at_ms - requests[i - per_second].at_ms >= 1_000
+  }
+}
+
 // ## The cache
 
 const revised_rim: Listing<Rim> = :listed(Rim { effective_diameter: 604.0 })
