@@ -40,7 +40,8 @@
   Requests for the rate come before it's known, so a gap for each of them is waited out afterward.
 - A lookup that times out (10 s), breaks off or gets 408, 429, 500, 502, 503 or 504 is tried four
   times in all. The waits are 1, 2 and 4 s, or what Retry-After asks for, up to a day. The request for
-  the rate is only repeated after a Retry-After. Redirects aren't followed.
+  the rate is only repeated after a Retry-After, and waits for the longer of the two. A Retry-After
+  date goes by the server's clock. Redirects aren't followed.
 - An entry that comes with no length and isn't JSON is taken to have broken off.
 - If the catalog still gives no answer, no cut list is printed, not even part of one.
 - A model expires as its Cache-Control, Expires and Age headers say, or else after ten minutes. An

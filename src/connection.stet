@@ -10,6 +10,7 @@ import time
 import web
 
 const max_attempts = 4
+const first_backoff = 1s
 
 // A copy would have turns of its own, so there can't be one.
 pub unique type Connection {
@@ -98,11 +99,13 @@ pub fn Connection.open(site: web.Site) -> Connection {
 }
 
 // Returns the last answer, and the number of requests that it took. With no rate to go by, this
-// only asks again if the server says when it may.
+// only asks again if the server says when it may, and no sooner than after a failed lookup.
 fn ask_for_rate(api: web.Client) -> (web.SendResult, Int) {
-  var answer = send_once(api, "/limits"), requests = 1
+  var answer = send_once(api, "/limits"), requests = 1, backoff = first_backoff
   while requests < max_attempts {
-    wait_as_asked(requested_wait(answer) else break)
+    delay = requested_wait(answer) else break
+    if delay >= backoff { wait_as_asked(delay) } else { sleep(backoff) }
+    backoff *= 2
     answer = send_once(api, "/limits")
     requests += 1
   }
@@ -121,7 +124,7 @@ fn read_rate(answer: web.SendResult) -> Rate fails Unavailable {
 
 // Tries again after a failure that may pass, and returns the last attempt.
 pub fn Connection.get(edit self, path: Url) -> Exchange {
-  var attempt = mark_if_cut_off(@send_in_turn(path)), backoff = 1s
+  var attempt = mark_if_cut_off(@send_in_turn(path)), backoff = first_backoff
   for _ in 1..max_attempts {
     if not may_pass(attempt.answer) { break }
     if requested_wait(attempt.answer) is some(delay) {
