@@ -36,6 +36,10 @@ test "a header that can't be read expires the answer at once" {
   expect lifetime_with([header]) == 0s
 }
 
+test "a no-store that's followed by a semicolon isn't overlooked" {
+  expect lifetime_with([("cache-control", "no-store; private")]) == 0s
+}
+
 test "Expires isn't trusted beside a date that can't be read" {
   expect lifetime_with([("expires", "Mon, 01 Mar 2027 09:05:00 GMT"), ("date", "today")]) == 0s
 }
