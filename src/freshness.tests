@@ -40,6 +40,20 @@ test "a no-store that's followed by a semicolon isn't overlooked" {
   expect lifetime_with([("cache-control", "no-store; private")]) == 0s
 }
 
+test "however a limit is punctuated, an answer isn't kept for longer" {
+  (limit, most) =
+    each(("no-store", 0s), ("no-cache", 0s), ("max-age{each("=", " = ", " =", ":", " ")}5", 5s))
+  mark = each(",", ", ", ";", "; ", " ")
+  other = each("private", "s-maxage=900", "max-age=900")
+  header = each(limit, "{limit}{mark}{other}", "{other}{mark}{limit}")
+  expect lifetime_with([("cache-control", header)]) <= most
+}
+
+test "other directives don't shorten a lifetime" {
+  other = each("s-maxage=5", "must-revalidate", `private="a, b"`, "stale-if-error=5", "")
+  expect lifetime_with([("cache-control", "{other}, max-age=60")]) == 60s
+}
+
 test "Expires isn't trusted beside a date that can't be read" {
   expect lifetime_with([("expires", "Mon, 01 Mar 2027 09:05:00 GMT"), ("date", "today")]) == 0s
 }
