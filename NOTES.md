@@ -45,7 +45,7 @@
 - An entry that comes with no length and isn't JSON is taken to have broken off.
 - If the catalog still gives no answer, no cut list is printed, not even part of one.
 - A model expires as its Cache-Control, Expires and Age headers say, or else after ten minutes. An
-  unknown model is cached in the same way.
+  unknown model is cached in the same way. A limit that can't be read expires it at once.
 - A model is used when its wheel's lengths are worked out, and not when the list is printed. A hub or
   rim that expires while its wheel waits for the other is asked for again, until both are fresh or
   both have been renewed with no retry. After eight renewals for one wheel, the catalog has failed.

@@ -21,9 +21,11 @@ fn max_age(headers: web.Headers) -> Duration? {
   for directive in headers.all("cache-control").join(",").lower_ascii().split(',') {
     (name, value) = directive.trim().cut('=')
     match name {
-      "no-store" | "no-cache" => limits.push(0s)
       "max-age" => limits.push(parse_seconds(value else "") else 0s)
-      else => {}
+      // This also takes in a limit that's badly punctuated, as in "private; max-age=5".
+      else => if ["no-store", "no-cache", "max-age"].any(word => directive.contains(word)) {
+        limits.push(0s)
+      }
     }
   }
 
