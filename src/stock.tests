@@ -26,6 +26,10 @@ test "a stock file may have comments, blank lines and fractions" {
   expect parse_lengths("\u{feff}# Black\r\n290\r\n\r\n 292.5  # few left\n") == [290, 292.5]
 }
 
+test "a comment ends with its line in a file whose lines end in CR" {
+  expect parse_lengths("291 # few left\r292\r294\r") == [291, 292, 294]
+}
+
 test "a line that isn't a length is refused" {
   line = each("long", "0", "-290", "290 292", "290,5", "290.125", "100001")
   expect parse_lengths("288\n\n{line}\n") fails InvalidLine { number: 3 }
