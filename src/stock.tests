@@ -30,6 +30,24 @@ test "a comment ends with its line in a file whose lines end in CR" {
   expect parse_lengths("291 # few left\r292\r294\r") == [291, 292, 294]
 }
 
+test "every length in a stock file is read, whatever its comments and line endings" (
+  lines: List<(Length, Bool)>,
+) {
+  ending = each("\n", "\r\n", "\r")
+  var text = "", lengths = List<Length>()
+  for (length, has_comment) in lines {
+    if length > 0 {
+      text.add("{length}")
+      lengths.push(length)
+    }
+
+    text.add(if has_comment { "# 300{ending}" } else { ending })
+  }
+
+  expect parse_lengths(text) == lengths
+  expect parse_lengths("{text}long") fails InvalidLine(line) and line.number == lines.size + 1
+}
+
 test "a line that isn't a length is refused" {
   line = each("long", "0", "-290", "290 292", "290,5", "290.125", "100001")
   expect parse_lengths("288\n\n{line}\n") fails InvalidLine { number: 3 }
