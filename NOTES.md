@@ -32,6 +32,7 @@
   tolerance have at most two decimals, and a length exactly at the tolerance is within it.
 - A wheel is also flagged if its spoke count is odd, its hub or rim is unknown or has an unusable
   entry, a flange doesn't fit inside the rim, or the rim's holes aren't between the flanges.
+- A stock file's lines may end in LF, CR LF or CR.
 - Lengths are listed shortest first, and wheels in the batch's order.
 - A malformed row, an unknown column or a repeated wheel name refuses the whole batch before any
   request. So does a count of spokes or crosses over 1,000, or an offset over 10 m.

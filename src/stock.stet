@@ -8,8 +8,10 @@ pub data InvalidLine { number: Int }
 
 // Reads a stock file, which has a length on each line. A # begins a comment.
 pub fn parse_lengths(text: Str) -> List<Length> fails InvalidLine {
+  // If a lone CR didn't end a line, a comment could hide the lengths after it.
+  plain = text.trim_prefix("\u{feff}").replace("\r\n", "\n").replace("\r", "\n")
   var lengths = List<Length>()
-  for index, line in text.trim_prefix("\u{feff}").lines() {
+  for index, line in plain.lines() {
     word = line.cut('#').0.trim()
     if word.is_empty() { continue }
     lengths.push(parse_length(word) else fail InvalidLine { number: index + 1 })
