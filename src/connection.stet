@@ -124,6 +124,11 @@ fn read_rate(answer: web.SendResult) -> Rate fails Unavailable {
 
 // Tries again after a failure that may pass, and returns the last attempt.
 pub fn Connection.get(edit self, path: Url) -> Exchange {
+  claim before Connection.send_in_turn(_, asked) { asked == path }
+  claim if succeeds {
+    last Connection.send_in_turn returned sent and identical(result, mark_if_cut_off(sent))
+  }
+
   var attempt = mark_if_cut_off(@send_in_turn(path)), backoff = first_backoff
   for _ in 1..max_attempts {
     if not may_pass(attempt.answer) { break }
@@ -144,6 +149,9 @@ pub fn Connection.get(edit self, path: Url) -> Exchange {
 // A body with no length ends where its connection does, and a huge one at the client's limit. So
 // only its JSON shows that it's whole.
 fn mark_if_cut_off(take exchange: Exchange) -> Exchange {
+  claim result.sent_at == old exchange.sent_at
+  claim result.answer is :truncated(_, _) or identical(result.answer, old exchange.answer)
+
   is_cut_off = exchange.answer is :response(response)
     and response.status == 200
     and (response.maybe_truncated or response.truncated)

@@ -21,6 +21,9 @@ pub fn degrees(spokes: SpokeCount, cross: Cross) -> F64 { F64(720 * cross) / F64
 pub fn fault(spokes: SpokeCount, cross: Cross) -> Fault? {
   claim (result is none) == (720 * cross < 90 * spokes and (cross == 0 or spokes % 4 == 0))
 
+  // The angle is blamed exactly when it isn't below the limit.
+  claim (result is some(:too_steep)) == (720 * cross >= 90 * spokes)
+
   // No spoke wraps around the hub: it ends less than a quarter of its flange's holes away.
   claim if result is none { 4 * cross < spokes.ceil_div(2) }
 
