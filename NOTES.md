@@ -9,11 +9,23 @@
   assumed, including where the server states its rate. Check it against the shop's server.
 - **What is the tolerance?** It's 1 mm either way, unless the builder gives another.
 - **Does the rate cover several builders at once?** Each run keeps to it alone. Runs that overlap
-  can't see each other's requests, and rely on the server's refusals to slow them.
-- **What if a wheel's hub and rim can't both be fresh at once?** That's so if they mustn't be stored,
-  or don't last from one request to the next. The wheel then uses answers that were fetched for it,
-  though they may have expired, and never ones that an earlier wheel left. The other choice is to
-  refuse the whole batch.
+  can't see each other's requests, and rely on the server's refusals to slow them. A run that follows
+  one that was killed, or that never got the rate, may also ask too soon. The other choice is a file
+  that the runs share.
+- **May a refused request for the rate be repeated before the rate is known?** It is, if the server
+  says when, and at least 1, 2 and 4 s later. That can exceed a rate of less than one a second. The
+  other choice is to fail the run at the first refusal.
+- **May requests come in bursts?** They don't, so at 1,000 an hour one wheel takes 11 s, and at 100 a
+  day it takes 43 minutes. Bursts would be quicker, but runs that follow one another could then exceed
+  the rate. The rate is read once, so a change during a run isn't seen.
+- **What if a wheel's hub and rim can't both be fresh at once?** The wheel then uses answers that were
+  fetched for it, and never ones that an earlier wheel left. If they don't last from one request to
+  the next, one may have expired by a gap and a request. One that mustn't be stored, or that had
+  expired when it arrived, is held for as long as the other takes, even through a long Retry-After.
+  The other choice is to refuse the whole batch.
+- **Is an answer with an old Date and no Age still fresh?** It's taken to be, since the two clocks may
+  differ. So a proxy that doesn't add Age can prolong a model. The other choice is to trust the
+  builder's clock, which would stop the caching if it ran ahead.
 - **Should the cache outlast a run?** It doesn't: each run starts with an empty one.
 
 ## Rules that must always hold
