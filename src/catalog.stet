@@ -9,7 +9,7 @@ import ./parts { Hub, Listing, Rim }
 // This many hubs are kept, and as many rims.
 const max_cached_models = 10_000
 
-// A wheel's parts are asked for again this many times between them, which outlasts three refusals.
+// The most times that one wheel's parts are asked for again. It's enough for any three refusals.
 const max_renewals = 8
 
 pub type Catalog { server: Connection, hubs: Lru<Text, Cached<Hub>>, rims: Lru<Text, Cached<Rim>> }

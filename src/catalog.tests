@@ -1,5 +1,4 @@
 // These tests script the catalog server's side of each connection, on a simulated network.
-import arrays
 import client
 import fake_net
 import tasks
@@ -438,7 +437,7 @@ type Wait = Int where 0 <= it <= 8      // likewise
 type Turns = List<Wait?> where it.size <= 16
 
 // The server numbers its requests, and a part carries that number as one of its sizes.
-data Use { parts: [Int; 2], at_ms: Int }
+data Use { parts: List<Int>, at_ms: Int }
 
 // Looks up three wheels, or as many as it can.
 fn use_numbered_parts() -> List<Use> {
@@ -447,7 +446,7 @@ fn use_numbered_parts() -> List<Use> {
   var catalog = Catalog.open(web.site("http://catalog:80")) catch _ { panic("the rate is given") }
   for _ in 0..3 {
     (hub, rim) = sizes(edit catalog) catch _ { break }
-    parts = arrays.map([hub, rim], size => size.to_int() else panic("it's a request's number"))
+    parts = [hub, rim].map(size => size.to_int() else panic("it's a request's number"))
     uses.push(Use { parts, at_ms: (Clock.monotonic() - start).ms() })
   }
 
