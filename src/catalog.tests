@@ -187,6 +187,11 @@ test "an entry that always breaks off fails the lookup, but one that's whole and
     is some(:absent(:unusable(_)))
 }
 
+test "an entry that's too large fails the lookup at once" {
+  huge = reply(200, rim_602 + " ".repeat(16 << 20))
+  expect with_catalog([huge], catalog => catalog.rim("R")).result is none
+}
+
 test "a server that keeps failing is tried four times, with longer and longer waits" {
   session = with_catalog(List.filled(4, reply(503)), catalog => catalog.rim("R"))
   expect session.result is none

@@ -146,22 +146,28 @@ pub fn Connection.get(edit self, path: Url) -> Exchange {
   attempt
 }
 
-// A body with no length ends where its connection does, and a huge one at the client's limit. So
-// only its JSON shows that it's whole.
+// Keeps part of an entry from being read as the whole of it.
 fn mark_if_cut_off(take exchange: Exchange) -> Exchange {
   claim result.sent_at == old exchange.sent_at
-  claim result.answer is :truncated(_, _) or identical(result.answer, old exchange.answer)
+  claim result.answer is :truncated(_, _) | :too_large(_, _)
+    or identical(result.answer, old exchange.answer)
 
-  is_cut_off = exchange.answer is :response(response)
-    and response.status == 200
-    and (response.maybe_truncated or response.truncated)
-    and json.find_error(response.body, from_request: false) is some(e)
-    and e.cause is :not_json
-  if is_cut_off {
-    Exchange { ..exchange, answer: :truncated(200, :ended_early) }
-  } else {
-    exchange
+  if exchange.answer is :response(response) and response.status == 200 {
+    if response.truncated {
+      return Exchange { ..exchange, answer: :too_large(200, :body) }
+    }
+
+    // A body with no length ends where its connection does, so only its JSON shows that it's whole.
+    if response.maybe_truncated and not is_json(response.body) {
+      return Exchange { ..exchange, answer: :truncated(200, :ended_early) }
+    }
   }
+
+  exchange
+}
+
+fn is_json(body: [u8]) -> Bool {
+  not (json.find_error(body, from_request: false) is some(e) and e.cause is :not_json)
 }
 
 fn may_pass(answer: web.SendResult) -> Bool {
